@@ -1,0 +1,80 @@
+// Where two bars meet when each swings on its own pin.
+import ./geometry { Point, distance, squared_distance }
+
+// A bar's length is always a whole number of meters.
+pub type Length = Int where 1 <= it <= 12
+
+// Which way a new joint lies, as seen from the first pin when facing the second.
+pub type Side = left | right
+
+// Why two bars make no triangle. A gap is how far apart their ends are at their closest.
+pub type Misfit = too_short(gap: F64) | too_uneven(gap: F64) | flat
+
+// A gap this small is only rounding, and the bars really do touch.
+const rounding = 1e-9
+
+// With less than a centimeter to spare, a pair is too nearly straight to be rigid.
+const least_slack = 0.01
+
+// Whether a bar of this length fits between two points, to a micrometer.
+pub fn spans(length: Length, a: Point, b: Point) -> Bool {
+  (squared_distance(a, b) - F64(length * length)).abs() <= 1e-6
+}
+
+// Rounding can only be bounded for points that aren't far away.
+pub fn is_nearby(point: Point) -> Bool { point.x.abs() <= 100.0 and point.y.abs() <= 100.0 }
+
+pub fn misfit(span: F64, first: Length, second: Length) -> Misfit? {
+  shortfall = span - F64(first + second)
+  overshoot = F64((first - second).abs()) - span
+  if shortfall > rounding { return Misfit.too_short(shortfall) }
+  if overshoot > rounding { return Misfit.too_uneven(overshoot) }
+  if max(shortfall, overshoot) > -least_slack { return Misfit.flat }
+  none
+}
+
+// Where a bar on the pin `a` meets one on the pin `b`.
+pub fn apex(a: Point, on_a: Length, b: Point, on_b: Length, side: Side) -> Point {
+  require is_nearby(a), is_nearby(b), squared_distance(a, b) >= 1.0
+  claim if succeeds { spans(on_a, a, result) and spans(on_b, b, result) }
+  claim fails == (misfit(distance(a, b), on_a, on_b) is not none)
+
+  if misfit(distance(a, b), on_a, on_b) is some(reason) { fail reason }
+  (a_squared, b_squared) = (F64(on_a * on_a), F64(on_b * on_b))
+  (along, across) = proportions(squared_distance(a, b), a_squared, b_squared, side)
+    else panic("bars with slack to spare always meet")
+  place(a, b, along, across, a_squared, b_squared)
+}
+
+// How far the apex is along the base and out to its left, each as a multiple of the base.
+fn proportions(base_squared: F64, a_squared: F64, b_squared: F64, side: Side) -> (F64, F64)? {
+  require 1.0 <= base_squared <= 600.0, 1.0 <= a_squared <= 144.0, 1.0 <= b_squared <= 144.0
+  claim if result is some((along, across)) {
+    along.abs() <= 13.0
+      and across.abs() <= 13.0
+      and is_hypotenuse(a_squared, along, across, base_squared)
+      and is_hypotenuse(b_squared, along - 1.0, across, base_squared)
+  }
+
+  along = (a_squared - b_squared + base_squared) / (2.0 * base_squared)
+  across_squared = a_squared / base_squared - along * along
+  if across_squared < 0.0 { return none }
+  (along, if side == :left { across_squared.sqrt() } else { -across_squared.sqrt() })
+}
+
+// The last two parameters only serve the proof, which follows the rounding one stage at a time.
+fn place(a: Point, b: Point, along: F64, across: F64, a_squared: F64, b_squared: F64) -> Point {
+  proved require is_nearby(a), is_nearby(b), along.abs() <= 13.0, across.abs() <= 13.0
+  proved require 1.0 <= a_squared <= 144.0, 1.0 <= b_squared <= 144.0
+  proved require is_hypotenuse(a_squared, along, across, squared_distance(a, b))
+  proved require is_hypotenuse(b_squared, along - 1.0, across, squared_distance(a, b))
+  claim (squared_distance(a, result) - a_squared).abs() <= 1e-6
+  claim (squared_distance(b, result) - b_squared).abs() <= 1e-6
+
+  (dx, dy) = (b.x - a.x, b.y - a.y)
+  Point { x: a.x + along * dx - across * dy, y: a.y + along * dy + across * dx }
+}
+
+spec fn is_hypotenuse(squared: F64, along: F64, across: F64, base_squared: F64) -> Bool {
+  ((along * along + across * across) * base_squared - squared).abs() <= 1e-7
+}
