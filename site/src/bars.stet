@@ -1,0 +1,33 @@
+// The bars, and how much each can take. Forces are in kilograms, as a crane's loads are.
+import ./triangle { Length }
+
+// `strength` is the force at which the steel itself gives way. `stiffness` is the push that would
+// buckle one meter of the bar.
+pub table Gauge | strength: Int | stiffness: Int {
+  slender       | 3000          | 18_000
+  medium        | 5000          | 60_000
+  stout         | 8000          | 200_000
+}
+
+// No two bars in a heap are alike, so a bar is known by its length and its gauge.
+pub data Bar { length: Length, gauge: Gauge }
+
+pub fn Bar.pull_limit(self) -> Int { @gauge.strength }
+
+// By Euler's law, a bar that's twice as long buckles under a quarter of the push.
+pub fn Bar.push_limit(self) -> Int {
+  claim 0 < result <= @pull_limit()
+
+  min(@gauge.strength, @gauge.stiffness / (@length * @length))
+}
+
+// A longer bar never takes more push than a shorter one of its gauge.
+pub proof fn longer_buckles_sooner(short: Bar, long: Bar) {
+  require short.gauge == long.gauge, short.length <= long.length
+  claim long.push_limit() <= short.push_limit()
+}
+
+expect Bar { length: 3, gauge: :slender }.push_limit() == 2000
+expect Bar { length: 6, gauge: :slender }.push_limit() == 500
+expect Bar { length: 7, gauge: :medium }.push_limit() == 1224
+expect Bar { length: 2, gauge: :stout }.push_limit() == 8000

@@ -1,0 +1,51 @@
+import ./geometry { distance }
+import ./helpers { Attempt, jib, mast, medium, pair, shed, slender, stout, test_lot }
+
+test "each pair adds a joint, until one reaches the hook point" {
+  var frame = Frame(test_lot())
+  frame.pin(mast)
+  expect frame.joints[2] == Point { x: 10.0, y: 4.0 }
+  expect frame.hook_joint() is none
+  frame.pin(jib)
+  expect distance(frame.joints[3], Point { x: 14.0, y: 4.0 }) < 1e-9
+  expect frame.hook_joint() == 3
+  expect frame.spare_bars().size == 14
+}
+
+test "a bar has to be in the heap, and can't be used twice" {
+  frame = Frame.built(test_lot(), [mast])
+  expect frame.check(pair(medium(5), 0, stout(3), 2, :left)) fails Refusal.bar_unavailable
+  expect frame.check(pair(stout(3), 0, stout(3), 2, :left)) fails Refusal.bar_unavailable
+  expect frame.check(pair(stout(3), 0, stout(7), 2, :left)) fails Refusal.bar_unavailable
+}
+
+test "a pair needs two joints that exist" {
+  frame = Frame(test_lot())
+  expect frame.check(pair(stout(3), 1, slender(3), 1, :left)) fails Refusal.same_joint
+  expect frame.check(pair(stout(3), 1, slender(3), 2, :left)) fails Refusal.no_such_joint
+}
+
+test "a joint needs room" {
+  frame = Frame.built(test_lot(), [mast])
+  expect frame.check(pair(stout(5), 0, stout(3), 1, :right)) fails Refusal.underground
+  expect frame.check(pair(stout(5), 0, stout(3), 1, :left)) fails Refusal.crowded(2)
+  expect frame.check(pair(stout(8), 0, slender(5), 2, :right)) fails Refusal.blocked(_)
+  expect frame.lot.obstacle_between(frame.joints[1], Point { x: 15.0, y: 2.0 }) == shed
+
+  near_edge = Frame(Lot { ..test_lot(), anchors: (Point { x: 1.0 }, Point { x: 5.0 }) })
+  expect near_edge.check(pair(stout(5), 0, stout(8), 1, :left)) fails Refusal.out_of_bounds
+}
+
+test "building from a list of moves stops at the first that's refused" {
+  expect Frame.built(test_lot(), [mast, mast, jib]).pair_count() == 1
+}
+
+test "whatever is tried, the joints stay apart and no bar goes missing" (attempts: List<Attempt>) {
+  var frame = Frame(test_lot())
+  for attempt in attempts {
+    frame.pin(attempt.on(frame)) catch _ { continue }
+    tip = frame.joints[frame.joints.size - 1]
+    expect frame.joints.count(joint => distance(joint, tip) < 1.0) == 1
+    expect frame.spare_bars().size + frame.members.size == 18
+  }
+}

@@ -1,0 +1,25 @@
+// The place where a crane is built, with all that was delivered there.
+import ./bars { Bar }
+import ./geometry { Area, Point, distance, squared_distance }
+
+// Every joint has to be in here. Its bottom is the street.
+pub const bounds = Area { left: 0.0, right: 24.0, bottom: 0.0, top: 15.0 }
+
+// A joint has reached the hook point if it's this close.
+pub const hook_radius = 0.5
+
+pub type Kind = house | tower | wires
+
+pub data Obstacle { kind: Kind, area: Area }
+
+pub data Lot { anchors: (Point, Point), obstacles: List<Obstacle>, hook: Point, heap: List<Bar> }
+  where bounds.has(anchors.0) and bounds.has(anchors.1) and are_apart(anchors.0, anchors.1)
+
+// Joints need a meter between them, so only one can ever be at the hook point.
+pub fn are_apart(a: Point, b: Point) -> Bool { squared_distance(a, b) > 1.0 }
+
+pub fn Lot.is_at_hook(self, point: Point) -> Bool { distance(point, @hook) <= hook_radius }
+
+pub fn Lot.obstacle_between(self, a: Point, b: Point) -> Obstacle? {
+  @obstacles.first_where(obstacle => obstacle.area.is_crossed(a, b))
+}
