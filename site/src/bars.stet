@@ -12,6 +12,10 @@ pub table Gauge | strength: Int | stiffness: Int {
 // No two bars in a heap are alike, so a bar is known by its length and its gauge.
 pub data Bar { length: Length, gauge: Gauge }
 
+pub fn slender(length: Length) -> Bar { Bar { length, gauge: :slender } }
+pub fn medium(length: Length) -> Bar { Bar { length, gauge: :medium } }
+pub fn stout(length: Length) -> Bar { Bar { length, gauge: :stout } }
+
 pub fn Bar.pull_limit(self) -> Int { @gauge.strength }
 
 // By Euler's law, a bar that's twice as long buckles under a quarter of the push.
@@ -27,7 +31,7 @@ pub proof fn longer_buckles_sooner(short: Bar, long: Bar) {
   claim long.push_limit() <= short.push_limit()
 }
 
-expect Bar { length: 3, gauge: :slender }.push_limit() == 2000
-expect Bar { length: 6, gauge: :slender }.push_limit() == 500
-expect Bar { length: 7, gauge: :medium }.push_limit() == 1224
-expect Bar { length: 2, gauge: :stout }.push_limit() == 8000
+expect slender(3).push_limit() == 2000
+expect slender(6).push_limit() == 500
+expect medium(7).push_limit() == 1224
+expect stout(2).push_limit() == 8000

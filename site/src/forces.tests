@@ -1,6 +1,7 @@
-import ./frame { Move }
+import ./bars { slender, stout }
+import ./frame { Move, pair }
 import ./geometry { distance }
-import ./helpers { Attempt, jib, mast, pair, slender, stout, test_lot }
+import ./helpers { Attempt, jib, mast, test_lot }
 
 fn rounded_forces(moves: [Move], loaded: Size) -> List<F64> {
   forces(Frame.built(test_lot(), moves), loaded, 900.0).map(force => force.round_to(6))

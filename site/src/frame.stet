@@ -11,6 +11,14 @@ pub const anchor_count = 2
 pub data Arm { bar: Bar, joint: Size }
 pub data Move { first: Arm, second: Arm, side: Side }
 
+pub fn pair(first: Bar, on_first: Size, second: Bar, on_second: Size, side: Side) -> Move {
+  Move {
+    first: Arm { bar: first, joint: on_first },
+    second: Arm { bar: second, joint: on_second },
+    side,
+  }
+}
+
 // A bar in the frame, from the joint that it was pinned to, to the one that it made.
 pub data Member { bar: Bar, from: Size, to: Size }
 

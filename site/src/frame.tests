@@ -1,5 +1,6 @@
+import ./bars { medium, slender, stout }
 import ./geometry { distance }
-import ./helpers { Attempt, jib, mast, medium, pair, shed, slender, stout, test_lot }
+import ./helpers { Attempt, jib, mast, shed, test_lot }
 
 test "each pair adds a joint, until one reaches the hook point" {
   var frame = Frame(test_lot())

@@ -1,20 +1,8 @@
-import ./bars { Bar }
-import ./frame { Arm, Frame, Move }
+import ./bars { medium, slender, stout }
+import ./frame { Frame, Move, pair }
 import ./geometry { Area, Point }
 import ./lot { Lot, Obstacle }
-import ./triangle { Length, Side }
-
-pub fn slender(length: Length) -> Bar { Bar { length, gauge: :slender } }
-pub fn medium(length: Length) -> Bar { Bar { length, gauge: :medium } }
-pub fn stout(length: Length) -> Bar { Bar { length, gauge: :stout } }
-
-pub fn pair(first: Bar, on_first: Size, second: Bar, on_second: Size, side: Side) -> Move {
-  Move {
-    first: Arm { bar: first, joint: on_first },
-    second: Arm { bar: second, joint: on_second },
-    side,
-  }
-}
+import ./triangle { Side }
 
 pub const shed = Obstacle {
   kind: :house,

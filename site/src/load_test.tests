@@ -1,5 +1,6 @@
-import ./frame { Move }
-import ./helpers { jib, mast, medium, pair, slender, test_lot }
+import ./bars { medium, slender }
+import ./frame { Move, pair }
+import ./helpers { jib, mast, test_lot }
 
 fn tested(moves: [Move], weight: Int) -> Report {
   run(Frame.built(test_lot(), moves), weight) else panic("the frame has no bars")

@@ -12,6 +12,18 @@ pub type Kind = house | tower | wires
 
 pub data Obstacle { kind: Kind, area: Area }
 
+pub fn house(left: F64, right: F64, top: F64) -> Obstacle {
+  Obstacle { kind: :house, area: Area { left, right, bottom: 0.0, top } }
+}
+
+pub fn tower(left: F64, right: F64, top: F64) -> Obstacle {
+  Obstacle { kind: :tower, area: Area { left, right, bottom: 0.0, top } }
+}
+
+pub fn wires(left: F64, right: F64, bottom: F64) -> Obstacle {
+  Obstacle { kind: :wires, area: Area { left, right, bottom, top: bounds.top } }
+}
+
 pub data Lot { anchors: (Point, Point), obstacles: List<Obstacle>, hook: Point, heap: List<Bar> }
   where bounds.has(anchors.0) and bounds.has(anchors.1) and are_apart(anchors.0, anchors.1)
 
