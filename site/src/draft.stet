@@ -1,0 +1,73 @@
+// The pair that the player is putting together. Its two bars and two joints can be chosen in any
+// order.
+import ./bars { Bar }
+import ./frame { Arm, Frame, Move, Refusal }
+import ./geometry { Point }
+import ./triangle { Misfit, Side }
+
+pub data Slot { bar: Bar? = none, joint: Size? = none }
+
+pub fn Slot.arm(self) -> Arm? { Arm { bar: try @bar, joint: try @joint } }
+
+pub data Draft { first: Slot = Slot {}, second: Slot = Slot {} }
+
+pub type Choice = bar(Bar) | joint(Size)
+
+pub fn Draft.has(self, choice: Choice) -> Bool {
+  match choice {
+    :bar(bar) => @first.bar == bar or @second.bar == bar
+    :joint(joint) => @first.joint == joint or @second.joint == joint
+  }
+}
+
+// Choosing a thing again lets go of it. Once both places are full, a new choice replaces the
+// second, so that it's quick to try one bar after another.
+pub fn Draft.choose(edit self, choice: Choice) {
+  match choice {
+    :bar(bar) => toggle(edit @first.bar, edit @second.bar, bar)
+    :joint(joint) => toggle(edit @first.joint, edit @second.joint, joint)
+  }
+}
+
+fn toggle<T: Equal + Copy>(edit first: T?, edit second: T?, take chosen: T) {
+  if first == chosen {
+    first = none
+  } else if second == chosen {
+    second = none
+  } else if first is none {
+    first = chosen
+  } else {
+    second = chosen
+  }
+}
+
+pub fn Draft.swap_bars(edit self) { (@first.bar, @second.bar) = (@second.bar, @first.bar) }
+
+pub fn Draft.move(self, side: Side) -> Move? {
+  Move { first: try @first.arm(), second: try @second.arm(), side }
+}
+
+// One of the two places where a pair can meet, and why it can't be pinned there, if it can't.
+pub data Swing { key side: Side, tip: Point, refusal: Refusal? }
+
+pub type Outlook = unfinished | misfit(Misfit) | meets(List<Swing>)
+
+// What would come of this pair. Of two swings, the higher is first.
+pub fn Draft.outlook(self, frame: Frame) -> Outlook {
+  var swings = List<Swing>()
+  for side in Side.all {
+    move = @move(side) else return :unfinished
+    tip = frame.meeting_point(move) catch refusal {
+      return if refusal is :misfit(reason) { :misfit(reason) } else { :unfinished }
+    }
+
+    swings.push(Swing { side, tip, refusal: refusal_of(frame, move) })
+  }
+
+  :meets(swings.sorted_by(swing => -swing.tip.y))
+}
+
+fn refusal_of(frame: Frame, move: Move) -> Refusal? {
+  _ = frame.check(move) catch refusal { return refusal }
+  none
+}

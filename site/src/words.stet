@@ -1,0 +1,74 @@
+// How the page names things, and what it says when it refuses a pair.
+import ./bars { Bar }
+import ./draft { Draft, Swing }
+import ./frame { Frame, Member, Refusal }
+import ./geometry { Point, distance }
+import ./triangle { Misfit }
+
+pub fn joint_name(joint: Size) -> Text { "{Char(u8('A' + joint))}" }
+
+pub fn member_name(member: Member) -> Text { joint_name(member.from) + joint_name(member.to) }
+
+pub fn bar_name(bar: Bar) -> Text { "{bar.length} m {bar.gauge.name}" }
+
+pub fn kilograms(amount: Int) -> Text { "{amount.with_commas()} kg" }
+
+// A real gap never reads as zero.
+pub fn gap(meters: F64) -> Text {
+  if meters < 0.005 { "under 0.01 m" } else { "{meters.to_fixed(2)} m" }
+}
+
+pub fn misfit(reason: Misfit) -> Text {
+  match reason {
+    :too_short(meters) =>
+      "These bars can't meet. Even end to end, they leave a gap of {gap(meters)}."
+    :too_uneven(meters) =>
+      "These bars can't meet. The long one overshoots, leaving a gap of {gap(meters)}."
+    :flat => "These bars meet only in a straight line, or very nearly, which wouldn't be rigid."
+  }
+}
+
+pub fn refusal(reason: Refusal) -> Text {
+  match reason {
+    :bar_unavailable => "That bar isn't in the heap"
+    :no_such_joint | :same_joint => "Needs two joints"
+    :misfit(_) => "Makes no triangle"
+    :underground => "Below the street"
+    :out_of_bounds => "Off the site"
+    :blocked(obstacle) => if obstacle.kind == :wires {
+      "Too near the wires"
+    } else {
+      "Hits a building"
+    }
+    :crowded(joint) => "Too close to joint {joint_name(joint)}"
+  }
+}
+
+pub fn nearness(frame: Frame, point: Point) -> Text {
+  if frame.lot.is_at_hook(point) { return "At the hook point" }
+  "{distance(point, frame.lot.hook).to_fixed(1)} m from the hook point"
+}
+
+// Names a swing by where it ends up, compared with the other one.
+pub fn swing_name(swing: Swing, other: Swing) -> Text {
+  step = swing.tip - other.tip
+  if step.y.abs() * 2.0 >= step.x.abs() {
+    return if step.y > 0.0 { "Swing up" } else { "Swing down" }
+  }
+
+  if step.x > 0.0 { "Swing right" } else { "Swing left" }
+}
+
+// What to choose next, while the pair is unfinished.
+pub fn prompt(draft: Draft) -> Text {
+  for slot in [draft.first, draft.second] {
+    match (slot.bar, slot.joint) {
+      (some(bar), none) => return "Pick a joint to pin the {bar_name(bar)} bar to."
+      (none, some(joint)) => return "Pick a bar to pin to joint {joint_name(joint)}."
+      else => {}
+    }
+  }
+
+  if draft.first.bar is none and draft.second.bar is none { return "Pick a bar from the heap." }
+  "Pick another bar, to swing and meet it."
+}

@@ -1,0 +1,23 @@
+import ./bars { stout }
+import ./draft { Slot }
+
+expect joint_name(0) == "A" and joint_name(9) == "J"
+expect gap(1.236) == "1.24 m" and gap(0.004) == "under 0.01 m"
+
+fn swing_to(x: F64, y: F64) -> Swing { Swing { side: :left, tip: Point { x, y }, refusal: none } }
+
+test "the two swings of a pair never have the same name" {
+  expect swing_name(swing_to(0.0, 5.0), swing_to(3.0, 1.0)) == "Swing up"
+  expect swing_name(swing_to(3.0, 1.0), swing_to(0.0, 5.0)) == "Swing down"
+  expect swing_name(swing_to(9.0, 2.0), swing_to(0.0, 1.0)) == "Swing right"
+  expect swing_name(swing_to(0.0, 1.0), swing_to(9.0, 2.0)) == "Swing left"
+}
+
+test "the prompt asks for whatever is missing" {
+  pinned = Slot { bar: stout(4), joint: 0 }
+  expect prompt(Draft {}) == "Pick a bar from the heap."
+  expect prompt(Draft { first: Slot { joint: 1 } }) == "Pick a bar to pin to joint B."
+  expect prompt(Draft { second: pinned }) == "Pick another bar, to swing and meet it."
+  expect prompt(Draft { first: pinned, second: Slot { bar: stout(6) } })
+    == "Pick a joint to pin the 6 m stout bar to."
+}
