@@ -10,11 +10,13 @@
   --steel: #f6b926;
   --outline: light-dark(#27313d, #0b0f16);
   --goal: light-dark(#0b7a55, #5fe0ad);
+  --held: light-dark(#6b3fc9, #b9a0ff);
+  --held-paint: #c3adff;
   --push: light-dark(#d1301f, #ff6b57);
   --pull: light-dark(#1560d4, #5aa2ff);
 }
 
-body { background: var(--paper) }
+html, body { background: var(--paper) }
 
 .page { max-width: 1560px; margin: 0 auto; padding: 0 20px 20px }
 
@@ -39,6 +41,9 @@ body { background: var(--paper) }
 
 .stage { grid-area: stage; align-self: start; overflow: hidden; border-radius: 12px }
 #scene { display: block; width: 100%; height: auto; user-select: none }
+
+.panel { grid-area: panel; display: grid; align-content: start; gap: 12px; min-width: 0 }
+.sheet { display: grid; gap: 12px; padding: 14px; border: 1px solid var(--border); border-radius: 12px; background: var(--panel) }
 
 .brief { grid-area: brief }
 .brief h2 { margin: 0; font-size: 1.5rem; font-weight: 800; letter-spacing: -0.02em }

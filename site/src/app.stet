@@ -1,6 +1,8 @@
 // A puzzle in which the player pins odd bars together into a crane.
+import ./bench { Bench }
 import ./catalog
 import ./game
+import ./heap { Heap }
 import ./scene { Scene }
 
 view Page() {
@@ -12,6 +14,8 @@ view Page() {
     <main class="workspace">
       <Brief/>
       <div class="stage"><Scene/></div>
+      <Heap/>
+      <div class="panel"><Bench/></div>
     </main>
   </div>
 }

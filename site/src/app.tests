@@ -1,4 +1,5 @@
 import test_tabs { css, open_tab }
+import ./playing { hold, member_count, pin, pin_mast, prompt }
 
 with test_tabs
 
@@ -11,4 +12,90 @@ test "each job has its own brief, buildings and hook point" {
   expect tab.texts(css(".facts dd"))[..2] == ["450 kg", "8 bars"]
   expect tab.attribute(css(".hook-point"), "transform") == "translate(720 -320)"
   expect tab.count(css(".obstacle")) == 2
+}
+
+test "a pair swings up into a new joint, and its bars leave the heap" {
+  tab = open_tab("/")
+  expect prompt(tab) == "Pick a bar from the heap."
+  hold(tab, "7 m medium", "A")
+  expect tab.attribute(css(".reach"), "r") == "280"
+  hold(tab, "5 m medium", "B")
+  expect tab.texts(css(".slot small"))
+    == ["11.1 m from the hook point", "8.2 m from the hook point"]
+  expect tab.texts(css(".swings small")) == ["4.3 m from the hook point", "Below the street"]
+  expect tab.is_disabled("Swing down")
+
+  // The anchors are 4 m apart, so the joint is 5 m along from A and the root of 24 above it.
+  tab.click("Swing up")
+  expect tab.attribute("Joint C", "transform") == "translate(440 -215.96)"
+  expect tab.is_disabled("7 m medium bar") and tab.is_disabled("5 m medium bar")
+  expect not tab.is_disabled("4 m medium bar")
+  expect prompt(tab) == "Pick a bar from the heap."
+}
+
+test "each bar is drawn from its pin to its joint, at its own length" {
+  tab = open_tab("/")
+  pin_mast(tab)
+  expect tab.attribute(css("[data-name=AC] > g"), "transform") == "translate(240 -20)"
+  expect tab.attribute(css("[data-name=AC] .paint"), "d") == "M0 0H280"
+  expect tab.attribute(css("[data-name=BC] .paint"), "d") == "M0 0H200"
+
+  // These are the angles whose cosines are 5/7 and 1/5.
+  for (name, angle) in [("AC", "-44.415deg"), ("BC", "-78.463deg")] {
+    style = tab.attribute(css("[data-name={name}] .turning"), "style") else ""
+    expect style.contains(angle)
+  }
+}
+
+test "a pair can be pinned from the picture, and a double click pins it once" {
+  tab = open_tab("/")
+  hold(tab, "7 m medium", "A")
+  hold(tab, "5 m medium", "B")
+  tab.double_click(css(".target"))
+  expect member_count(tab) == 2
+}
+
+test "a pair that's too short is refused, with its gap in words and in the picture" {
+  tab = open_tab("/")
+  tab.click("Job 7: The Elephant")
+  pin(tab, "8 m stout", "A", "8 m slender", "B", "Swing up")
+  hold(tab, "3 m medium", "A")
+  hold(tab, "4 m medium", "C")
+  expect prompt(tab) == "These bars can't meet. Even end to end, they leave a gap of 1.00 m."
+  expect tab.texts(css(".gap text")) == ["Gap: 1.00 m"]
+  expect tab.count(css(".swings")) == 0 and tab.count(css(".target")) == 0
+
+  tab.click("5 m medium bar")
+  expect prompt(tab).contains("straight line")
+  tab.click("6 m medium bar")
+  expect tab.count(css(".swings")) == 1 and tab.count(css(".gap")) == 0
+}
+
+test "a pair that's too uneven is refused, and the gap is drawn between its ends" {
+  tab = open_tab("/")
+  tab.click("Job 2: The Piano")
+  hold(tab, "9 m stout", "A")
+  hold(tab, "4 m medium", "B")
+  expect prompt(tab) == "These bars can't meet. The long one overshoots, leaving a gap of 1.00 m."
+  expect tab.attribute(css(".gap path"), "d") == "M520 -20L480 -20"
+}
+
+test "a pair with no room on either side says why, and swapping its bars frees it" {
+  tab = open_tab("/")
+  tab.click("Job 3: Tank Row")
+  hold(tab, "8 m stout", "A")
+  hold(tab, "5 m stout", "B")
+  expect tab.texts(css(".swings small")) == ["Hits a building", "Below the street"]
+  expect prompt(tab).contains("no room")
+  tab.click("Swap the two bars")
+  expect tab.texts(css(".slot b")) == ["5 m stout", "on joint A", "8 m stout", "on joint B"]
+  expect not tab.is_disabled("Swing up")
+}
+
+test "a half-made pair doesn't follow the player to another job" {
+  tab = open_tab("/")
+  pin_mast(tab)
+  hold(tab, "8 m stout", "C")
+  tab.click("Job 2: The Piano")
+  expect prompt(tab) == "Pick a bar from the heap." and member_count(tab) == 0
 }

@@ -52,7 +52,7 @@ pub data Swing { key side: Side, tip: Point, refusal: Refusal? }
 
 pub type Outlook = unfinished | misfit(Misfit) | meets(List<Swing>)
 
-// What would come of this pair. Of two swings, the higher is first.
+// What would come of this pair. The higher swing is first, or the left if they're side by side.
 pub fn Draft.outlook(self, frame: Frame) -> Outlook {
   var swings = List<Swing>()
   for side in Side.all {
@@ -64,7 +64,7 @@ pub fn Draft.outlook(self, frame: Frame) -> Outlook {
     swings.push(Swing { side, tip, refusal: refusal_of(frame, move) })
   }
 
-  :meets(swings.sorted_by(swing => -swing.tip.y))
+  :meets(swings.sorted_by(swing => swing.tip.x - 2.0 * swing.tip.y))
 }
 
 fn refusal_of(frame: Frame, move: Move) -> Refusal? {

@@ -1,0 +1,23 @@
+.slots { display: grid; grid-template-columns: 1fr auto 1fr; align-items: center; gap: 4px }
+
+.slot {
+  display: grid;
+  align-content: center;
+  align-self: stretch;
+  min-height: 74px;
+  padding: 6px;
+  border: 1.5px dashed var(--input);
+  border-radius: var(--radius);
+  text-align: center;
+}
+
+.slot.filled { border: 1.5px solid var(--held); background: color-mix(in srgb, var(--held) 10%, transparent) }
+.slot span, small { color: var(--muted-foreground) }
+small { font-size: 0.72rem }
+
+.prompt { margin: 0; font-size: 1rem; font-weight: 600 }
+.prompt.refusal { color: var(--push) }
+
+.swings { display: grid; grid-template-columns: 1fr 1fr; gap: 8px }
+.swings div { display: grid; align-content: start; gap: 3px; text-align: center }
+.swings button:enabled { background: var(--held); color: var(--panel) }

@@ -1,0 +1,74 @@
+// The panel for the pair in progress, which says what to do next.
+import icons { Icon }
+import ./draft { Slot, Swing }
+import ./game
+import ./words
+
+pub view Bench() {
+  <section class="bench sheet" aria-label="The next pair">
+    <div class="slots">
+      <SlotCard slot={game.draft.first}/>
+      <button
+        class="icon ghost"
+        aria-label="Swap the two bars"
+        title="Swap the two bars"
+        disabled={game.draft.first.bar is none or game.draft.second.bar is none}
+        on.click={game.swap_bars()}
+      >
+        <Icon name={icons.arrow_left_right}/>
+      </button>
+      <SlotCard slot={game.draft.second}/>
+    </div>
+    <p class="prompt" class.refusal={is_refused()} role="status">{prompt()}</p>
+    if game.outlook is :meets(swings) {
+      <div class="swings">
+        for i, swing in swings { <SwingButton swing={swing} other={swings[1 - i]}/> }
+      </div>
+    }
+  </section>
+}
+
+fn is_refused() -> Bool {
+  match game.outlook {
+    :unfinished => false
+    :misfit(_) => true
+    :meets(swings) => swings.all(swing => swing.refusal is not none)
+  }
+}
+
+fn prompt() -> Text {
+  match game.outlook {
+    :unfinished => words.prompt(game.draft)
+    :misfit(reason) => words.misfit(reason)
+    :meets(_) if is_refused() =>
+      "These bars meet, but there's no room on either side. Try another bar or joint."
+    :meets(_) => "They meet! Pick a side for the new joint, or try another bar."
+  }
+}
+
+view SlotCard(slot: Slot) {
+  <div class="slot" class.filled={slot.arm() is not none}>
+    if slot.bar is some(bar) { <b>{words.bar_name(bar)}</b> } else { <span>"A bar"</span> }
+    if slot.joint is some(joint) {
+      <b>"on joint {words.joint_name(joint)}"</b>
+      <small>{words.nearness(game.frame, game.frame.joints[joint])}</small>
+    } else {
+      <span>"on a joint"</span>
+    }
+  </div>
+}
+
+view SwingButton(swing: Swing, other: Swing) {
+  live name = words.swing_name(swing, other)
+
+  <div>
+    <button disabled={swing.refusal is not none} on.click={game.swing(swing.side)}>{@name}</button>
+    <small>
+      if swing.refusal is some(reason) {
+        {words.refusal(reason)}
+      } else {
+        {words.nearness(game.frame, swing.tip)}
+      }
+    </small>
+  </div>
+}

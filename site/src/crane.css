@@ -1,0 +1,20 @@
+.joint { cursor: pointer; outline: none }
+.touch { fill: transparent }
+
+.head { scale: var(--label-scale, 1); transition: scale 0.15s }
+.head circle { fill: #fffdf8; stroke: #27313d; stroke-width: 2.5 }
+.head text { fill: #27313d; font-size: 15px; font-weight: 800; text-anchor: middle; dominant-baseline: central }
+
+.joint:hover .head, .joint:focus-visible .head { scale: calc(var(--label-scale, 1) * 1.25) }
+.joint:focus-visible .head circle { stroke: var(--pull); stroke-width: 4 }
+.joint[aria-pressed="true"] .head circle { fill: var(--held) }
+.joint[aria-pressed="true"] .head text { fill: var(--panel) }
+
+/* A new joint appears once its bars have met. */
+@media (prefers-reduced-motion: no-preference) {
+  .made .head { animation: appear 0.2s 0.45s backwards }
+}
+
+@keyframes appear {
+  from { scale: 0 }
+}

@@ -1,0 +1,48 @@
+// The frame as it stands: its bars, and the joints that more can be pinned to.
+import ./frame { Frame, anchor_count }
+import ./game
+import ./geometry { Point }
+import ./picture { moved_to, touch_radius }
+import ./poses
+import ./steel
+import ./words
+
+pub view Members(frame: Frame) {
+  for i, member in frame.members key i {
+    pin = frame.joints[member.from]
+    mate = frame.members[i ^ 1]
+    <g class="member" data-name={words.member_name(member)}>
+      <steel.Pinned
+        pin={pin}
+        heading={frame.joints[member.to] - pin}
+        swings_from={poses.waiting(pin, frame.joints[mate.from])}
+      >
+        <steel.Shape bar={member.bar}/>
+      </steel.Pinned>
+    </g>
+  }
+}
+
+// `targets` is every point in the picture that can be pressed.
+pub view Joints(joints: List<Point>, targets: List<Point>) {
+  for joint, at in joints key joint {
+    <g
+      class="joint"
+      class.made={joint >= anchor_count}
+      transform={moved_to(at)}
+      role="button"
+      tabindex="0"
+      aria-label="Joint {words.joint_name(joint)}"
+      aria-pressed={game.draft.has(:joint(joint))}
+      on.click={game.choose(:joint(joint))}
+      on.keydown.enter={game.choose(:joint(joint))}
+      on.keydown.space.prevent={game.choose(:joint(joint))}
+    >
+      <circle class="touch" r={touch_radius(at, targets)}/>
+      <g class="head">
+        <circle r="13"/>
+        <text>{words.joint_name(joint)}</text>
+      </g>
+    </g>
+  }
+}

@@ -1,0 +1,27 @@
+.heap { grid-area: heap; display: grid; grid-template-columns: repeat(auto-fill, minmax(98px, 1fr)); align-content: start; gap: 6px }
+
+button {
+  display: grid;
+  gap: 1px;
+  font-size: 0.82rem;
+  padding: 5px 7px;
+  border: 1px solid var(--border);
+  border-radius: var(--radius);
+  background: var(--panel);
+  text-align: start;
+  white-space: nowrap;
+  user-select: none;
+}
+
+button:enabled:hover { border-color: var(--held) }
+button:disabled { border-style: dashed; background: none; opacity: 0.35 }
+
+button[aria-pressed="true"] {
+  --paint: var(--held-paint);
+  border-color: var(--held);
+  background: color-mix(in srgb, var(--held) 12%, var(--panel));
+  box-shadow: 0 0 0 1px var(--held);
+}
+
+svg { width: 100%; height: 12px; overflow: visible; transform: scaleY(2.2) }
+small { color: var(--muted-foreground); font-size: 0.7rem }

@@ -1,0 +1,26 @@
+// The heap of bars. A bar that's been used leaves its place empty, so the others don't move.
+import ./bars { Bar }
+import ./game
+import ./picture { units }
+import ./steel
+import ./words
+
+pub view Heap() {
+  <section class="heap" aria-label="The heap">
+    for bar in game.job.lot.heap key bar { <HeapBar bar={bar}/> }
+  </section>
+}
+
+view HeapBar(bar: Bar) {
+  <button
+    class="plain"
+    aria-label="{words.bar_name(bar)} bar"
+    aria-pressed={game.draft.has(:bar(bar))}
+    disabled={not game.frame.is_spare(bar)}
+    on.click={game.choose(:bar(bar))}
+  >
+    <span><b>"{bar.length} m"</b> " {bar.gauge.name}"</span>
+    <svg viewBox="-10 -12 {units(9.0) + 20.0} 24" aria-hidden="true"><steel.Shape bar={bar}/></svg>
+    <small>"push ≤ {words.kilograms(bar.push_limit())}"</small>
+  </button>
+}

@@ -1,0 +1,20 @@
+// Steps that the page tests share.
+import test_tabs { BrowserTab, css }
+
+pub fn hold(tab: BrowserTab, bar: Str, joint: Str) {
+  tab.click("{bar} bar")
+  tab.click("Joint {joint}")
+}
+
+pub fn pin(tab: BrowserTab, first: Str, on_first: Str, second: Str, on_second: Str, swing: Str) {
+  hold(tab, first, on_first)
+  hold(tab, second, on_second)
+  tab.click(swing)
+}
+
+// In the first job, this puts joint C at (11, 5.399).
+pub fn pin_mast(tab: BrowserTab) { pin(tab, "7 m medium", "A", "5 m medium", "B", "Swing up") }
+
+pub fn prompt(tab: BrowserTab) -> Text { tab.texts(css(".prompt")).join("") }
+
+pub fn member_count(tab: BrowserTab) -> Int { tab.count(css(".member")) }

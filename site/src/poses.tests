@@ -1,0 +1,18 @@
+import ./triangle { Length, misfit }
+
+type Centimeters = Int where 101 <= it <= 2400
+
+test "the ends of a refused pair are drawn as far apart as its gap" (
+  span: Centimeters,
+  first: Length,
+  second: Length,
+) {
+  (a, b) = (Point {}, Point { x: 0.6, y: 0.8 } * (F64(span) / 100.0))
+  first_end = a + straining(a, first, b, second) * F64(first)
+  second_end = b + straining(b, second, a, first) * F64(second)
+  reason = misfit(distance(a, b), first, second) else return
+  match reason {
+    :too_short(gap) | :too_uneven(gap) => expect distance(first_end, second_end).is_near(gap, 1e-9)
+    :flat => expect distance(first_end, second_end) < 0.0101
+  }
+}
