@@ -24,9 +24,12 @@ html, body { background: var(--paper) }
 .masthead h1 { margin: 0 auto 0 0; font-size: 1.35rem; font-weight: 800; letter-spacing: -0.02em }
 .masthead h1 span { padding: 0 0.3em; border-radius: 4px; background: var(--steel); color: #27313d }
 
+.jobs button, .tools button { border: 1px solid var(--border); background: var(--panel) }
+.jobs button:hover, .tools button:enabled:hover { border-color: var(--ink) }
+
 .jobs { display: flex; gap: 5px }
 .jobs button { position: relative; min-width: 36px; padding-inline: 8px; font-weight: 700 }
-.jobs [aria-current="true"] { border-color: var(--ink); background: var(--ink); color: var(--paper) }
+.jobs button[aria-current="true"] { border-color: var(--ink); background: var(--ink); color: var(--paper) }
 
 /* The picture is as large as it can be while the heap still shows below it. */
 .workspace {
@@ -44,6 +47,9 @@ html, body { background: var(--paper) }
 
 .panel { grid-area: panel; display: grid; align-content: start; gap: 12px; min-width: 0 }
 .sheet { display: grid; gap: 12px; padding: 14px; border: 1px solid var(--border); border-radius: 12px; background: var(--panel) }
+
+.tools { display: flex; flex-wrap: wrap; gap: 6px }
+.tools button { flex: auto; padding-inline: 8px }
 
 .brief { grid-area: brief }
 .brief h2 { margin: 0; font-size: 1.5rem; font-weight: 800; letter-spacing: -0.02em }

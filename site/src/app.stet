@@ -4,6 +4,7 @@ import ./catalog
 import ./game
 import ./heap { Heap }
 import ./scene { Scene }
+import ./tools { Tools }
 
 view Page() {
   <div class="page">
@@ -15,7 +16,7 @@ view Page() {
       <Brief/>
       <div class="stage"><Scene/></div>
       <Heap/>
-      <div class="panel"><Bench/></div>
+      <div class="panel"><Tools/><Bench/></div>
     </main>
   </div>
 }

@@ -7,6 +7,8 @@ import ./lot { Lot, house, tower, wires }
 
 pub const jobs: List<Job> = [shed, piano, tank, safe, roof, bell, elephant]
 
+pub fn find(id: Str) -> Job? { jobs.first_where(job => job.id == id) }
+
 const shed = Job {
   id: "shed",
   title: "Over the Shed",

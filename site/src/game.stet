@@ -1,21 +1,53 @@
 // The state of the game, and all that a player can do to it.
+import storage
+import extra/undo { History }
 import ./catalog
 import ./draft { Choice, Draft }
 import ./frame { Frame, Move }
 import ./job { Job }
+import ./progress { Progress }
 import ./triangle { Side }
 
-pub var job: Job = catalog.jobs[0]
+live saved = storage.slot("progress", Progress {}, on.outside_change: follow_other_tab())
+
+pub var job: Job = catalog.find(@saved.value.last_job) else catalog.jobs[0]
 pub var draft = Draft {}
-var moves: List<Move> = []
+var moves: List<Move> = saved_moves()
+var history = history_of(@moves)
 
 pub live frame = Frame.built(@job.lot, @moves)
 pub live outlook = @draft.outlook(@frame)
+pub live can_undo = @history.can_undo()
+pub live can_redo = @history.can_redo()
+
+// Leaves out any moves that the rules no longer allow.
+fn saved_moves() -> List<Move> {
+  crane = @saved.value.crane(@job.id)
+  crane[..Frame.built(@job.lot, crane).pair_count()]
+}
+
+// A crane that was loaded can still be taken down a pair at a time.
+fn history_of(crane: [Move]) -> History<List<Move>> {
+  var steps = History<List<Move>>.new()
+  for count in 0..crane.size { steps.record(crane[..count]) }
+  steps
+}
+
+fn load_crane() {
+  @moves = saved_moves()
+  @history = history_of(@moves)
+  put_down()
+}
+
+fn follow_other_tab() {
+  if saved_moves() != @moves { load_crane() }
+}
 
 pub fn open(chosen: Job) {
+  if chosen.id == @job.id { return }
   @job = chosen
-  @moves = []
-  put_down()
+  @saved.change(it => it.last_job = chosen.id)
+  load_crane()
 }
 
 pub fn choose(choice: Choice) { @draft.choose(choice) }
@@ -27,6 +59,26 @@ pub fn put_down() { @draft = Draft {} }
 pub fn swing(side: Side) {
   move = @draft.move(side) else return
   _ = @frame.check(move) catch _ { return }
-  @moves.push(move)
+  @history.change(edit @moves, it => it.push(move))
+  after_change()
+}
+
+pub fn start_over() {
+  @history.change(edit @moves, it => it.clear())
+  after_change()
+}
+
+pub fn undo() {
+  if @history.undo(edit @moves) { after_change() }
+}
+
+pub fn redo() {
+  if @history.redo(edit @moves) { after_change() }
+}
+
+// The pair in hand may name a joint that has gone, so it's put down.
+fn after_change() {
   put_down()
+  (job_id, crane) = (@job.id, @moves)
+  @saved.change(it => it.keep_crane(job_id, crane))
 }

@@ -15,6 +15,9 @@ pub fn pin(tab: BrowserTab, first: Str, on_first: Str, second: Str, on_second: S
 // In the first job, this puts joint C at (11, 5.399).
 pub fn pin_mast(tab: BrowserTab) { pin(tab, "7 m medium", "A", "5 m medium", "B", "Swing up") }
 
+// This goes on to put joint D at the hook point.
+pub fn pin_jib(tab: BrowserTab) { pin(tab, "8 m stout", "B", "4 m medium", "C", "Swing right") }
+
 pub fn prompt(tab: BrowserTab) -> Text { tab.texts(css(".prompt")).join("") }
 
 pub fn member_count(tab: BrowserTab) -> Int { tab.count(css(".member")) }

@@ -1,0 +1,82 @@
+import test_tabs { css, open_tab, wait }
+import ./playing { hold, member_count, pin_jib, pin_mast, prompt }
+
+with test_tabs
+
+test "undo returns a pair to the heap, and redo pins it again" {
+  tab = open_tab("/")
+  expect tab.is_disabled("Undo") and tab.is_disabled("Redo") and tab.is_disabled("Start over")
+  pin_mast(tab)
+  hold(tab, "8 m stout", "C")
+  tab.click("Undo")
+  expect member_count(tab) == 0 and not tab.is_disabled("7 m medium bar")
+  expect prompt(tab) == "Pick a bar from the heap."
+  tab.click("Redo")
+  expect member_count(tab) == 2 and tab.is_disabled("Redo")
+}
+
+test "starting over can be undone" {
+  tab = open_tab("/")
+  pin_mast(tab)
+  pin_jib(tab)
+  tab.click("Start over")
+  expect member_count(tab) == 0
+  tab.click("Undo")
+  expect member_count(tab) == 4
+}
+
+test "each job keeps its crane through a reload, and it can still be undone" {
+  tab = open_tab("/")
+  pin_mast(tab)
+  pin_jib(tab)
+  tab.click("Job 2: The Piano")
+  expect tab.is_disabled("Undo")
+  tab.reload()
+  expect tab.texts(css(".brief h2")) == ["The Piano"]
+  tab.click("Job 1: Over the Shed")
+  expect member_count(tab) == 4
+  tab.click("Undo")
+  tab.reload()
+  expect member_count(tab) == 2
+}
+
+test "two tabs on one job share its crane, and neither is left holding a joint that has gone" {
+  (one, other) = (open_tab("/"), open_tab("/"))
+  pin_mast(one)
+  wait(1s)
+  hold(other, "8 m stout", "C")
+  one.click("Undo")
+  wait(1s)
+  expect member_count(other) == 0 and prompt(other) == "Pick a bar from the heap."
+}
+
+test "work on another job in another tab leaves this one's pair in hand" {
+  (one, other) = (open_tab("/"), open_tab("/"))
+  one.click("Job 2: The Piano")
+  hold(one, "9 m stout", "A")
+  pin_mast(other)
+  wait(1s)
+  expect one.texts(css(".slot b")) == ["9 m stout", "on joint A"]
+}
+
+test "a saved crane that uses a bar twice is cut back to what the rules allow" {
+  tab = open_tab("/")
+  pin_mast(tab)
+  pin_jib(tab)
+  text = tab.stored(:local, "progress") else ""
+  tab.store(:local, "progress", text.replace(`"length":4`, `"length":5`))
+  tab.reload()
+  expect member_count(tab) == 2
+  pin_jib(tab)
+  expect member_count(tab) == 4
+}
+
+test "the game goes on when nothing can be read or saved" {
+  tab = open_tab("/")
+  tab.store(:local, "progress", "not a crane")
+  tab.set_storage_full(true)
+  tab.reload()
+  pin_mast(tab)
+  pin_jib(tab)
+  expect member_count(tab) == 4
+}

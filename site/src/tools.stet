@@ -1,0 +1,17 @@
+// The buttons that act on the whole crane.
+import icons { Icon }
+import ./game
+
+pub view Tools() {
+  <div class="tools">
+    <button disabled={not game.can_undo} on.click={game.undo()}>
+      <Icon name={icons.undo_2}/>"Undo"
+    </button>
+    <button disabled={not game.can_redo} on.click={game.redo()}>
+      <Icon name={icons.redo_2}/>"Redo"
+    </button>
+    <button disabled={game.frame.members.is_empty()} on.click={game.start_over()}>
+      <Icon name={icons.rotate_ccw}/>"Start over"
+    </button>
+  </div>
+}
