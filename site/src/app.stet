@@ -3,6 +3,7 @@ import ./bench { Bench }
 import ./catalog
 import ./game
 import ./heap { Heap }
+import ./results { Results }
 import ./scene { Scene }
 import ./tools { Tools }
 
@@ -16,7 +17,10 @@ view Page() {
       <Brief/>
       <div class="stage"><Scene/></div>
       <Heap/>
-      <div class="panel"><Tools/><Bench/></div>
+      <div class="panel">
+        <Tools/>
+        if game.report is some(report) { <Results report={report}/> } else { <Bench/> }
+      </div>
     </main>
   </div>
 }

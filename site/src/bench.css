@@ -21,3 +21,6 @@ small { font-size: 0.72rem }
 .swings { display: grid; grid-template-columns: 1fr 1fr; gap: 8px }
 .swings div { display: grid; align-content: start; gap: 3px; text-align: center }
 .swings button:enabled { background: var(--held); color: var(--panel) }
+
+.load-test { min-height: 46px; font-size: 1rem; font-weight: 700 }
+.load-test:not(.primary) { border: 1px solid var(--border); background: var(--panel) }

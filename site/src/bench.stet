@@ -1,6 +1,6 @@
 // The panel for the pair in progress, which says what to do next.
 import icons { Icon }
-import ./draft { Slot, Swing }
+import ./draft { Draft, Slot, Swing }
 import ./game
 import ./words
 
@@ -26,6 +26,14 @@ pub view Bench() {
       </div>
     }
   </section>
+  <button
+    class="load-test"
+    class.primary={game.frame.hook_joint() is not none}
+    disabled={game.frame.members.is_empty()}
+    on.click={game.start_test()}
+  >
+    <Icon name={icons.weight}/>"Load test"
+  </button>
 }
 
 fn is_refused() -> Bool {
@@ -38,6 +46,8 @@ fn is_refused() -> Bool {
 
 fn prompt() -> Text {
   match game.outlook {
+    :unfinished if game.draft == Draft {} and game.frame.hook_joint() is some(joint) =>
+      "Joint {words.joint_name(joint)} is at the hook point. Will it take the load?"
     :unfinished => words.prompt(game.draft)
     :misfit(reason) => words.misfit(reason)
     :meets(_) if is_refused() =>

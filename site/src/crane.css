@@ -1,3 +1,8 @@
+/* The nearer a bar is to its limit, the deeper its color. */
+.push { --paint: color-mix(in oklab, #e0240f calc(50% + var(--share) / 2), white) }
+.pull { --paint: color-mix(in oklab, #0b5fe6 calc(50% + var(--share) / 2), white) }
+.idle { --paint: #c5c9cf }
+
 .joint { cursor: pointer; outline: none }
 .touch { fill: transparent }
 

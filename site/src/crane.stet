@@ -5,13 +5,19 @@ import ./geometry { Point }
 import ./picture { moved_to, touch_radius }
 import ./poses
 import ./steel
+import ./verdict
 import ./words
 
 pub view Members(frame: Frame) {
   for i, member in frame.members key i {
     pin = frame.joints[member.from]
     mate = frame.members[i ^ 1]
-    <g class="member" data-name={words.member_name(member)}>
+    reading = game.report.map(report => report.readings[i])
+    <g
+      class="member {reading.map(it => verdict.sense(it.force)) else "unloaded"}"
+      style.--share="{min(reading?.percent() else 0, 100)}%"
+      data-name={words.member_name(member)}
+    >
       <steel.Pinned
         pin={pin}
         heading={frame.joints[member.to] - pin}

@@ -5,8 +5,11 @@ import ./catalog
 import ./draft { Choice, Draft }
 import ./frame { Frame, Move }
 import ./job { Job }
+import ./load_test
 import ./progress { Progress }
 import ./triangle { Side }
+
+const strain_ms = 1600.0
 
 live saved = storage.slot("progress", Progress {}, on.outside_change: follow_other_tab())
 
@@ -14,9 +17,15 @@ pub var job: Job = catalog.find(@saved.value.last_job) else catalog.jobs[0]
 pub var draft = Draft {}
 var moves: List<Move> = saved_moves()
 var history = history_of(@moves)
+var is_testing = false
+
+// How far the picture has got with showing the test, from 0 to 1. The report doesn't wait for it.
+pub var strain = 0.0
 
 pub live frame = Frame.built(@job.lot, @moves)
 pub live outlook = @draft.outlook(@frame)
+pub live report = if @is_testing { load_test.run(@frame, @job.weight) } else { none }
+pub live is_lifting = @report is some(report) and report.finishes(@frame)
 pub live can_undo = @history.can_undo()
 pub live can_redo = @history.can_redo()
 
@@ -50,11 +59,18 @@ pub fn open(chosen: Job) {
   load_crane()
 }
 
-pub fn choose(choice: Choice) { @draft.choose(choice) }
+pub fn choose(choice: Choice) {
+  end_test()
+  @draft.choose(choice)
+}
 
 pub fn swap_bars() { @draft.swap_bars() }
 
-pub fn put_down() { @draft = Draft {} }
+// Lets go of the pair in hand, and takes off any load.
+pub fn put_down() {
+  end_test()
+  @draft = Draft {}
+}
 
 pub fn swing(side: Side) {
   move = @draft.move(side) else return
@@ -74,6 +90,28 @@ pub fn undo() {
 
 pub fn redo() {
   if @history.redo(edit @moves) { after_change() }
+}
+
+pub fn start_test() {
+  if @is_testing or @frame.members.is_empty() { return }
+  put_down()
+  @is_testing = true
+}
+
+pub fn end_test() {
+  @is_testing = false
+  @strain = 0.0
+}
+
+task take_the_strain {
+  run while @is_testing
+
+  if Window.matches_media("(prefers-reduced-motion: reduce)") { @strain = 1.0 }
+  start = await Window.next_frame()
+  while @strain < 1.0 {
+    time = min(((await Window.next_frame()) - start) / strain_ms, 1.0)
+    @strain = time * time * (3.0 - 2.0 * time)
+  }
 }
 
 // The pair in hand may name a joint that has gone, so it's put down.

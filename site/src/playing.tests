@@ -18,6 +18,12 @@ pub fn pin_mast(tab: BrowserTab) { pin(tab, "7 m medium", "A", "5 m medium", "B"
 // This goes on to put joint D at the hook point.
 pub fn pin_jib(tab: BrowserTab) { pin(tab, "8 m stout", "B", "4 m medium", "C", "Swing right") }
 
+// This reaches the hook point too, but its strut is slender.
+pub fn pin_weak_crane(tab: BrowserTab) {
+  pin_mast(tab)
+  pin(tab, "8 m slender", "B", "4 m medium", "C", "Swing right")
+}
+
 pub fn prompt(tab: BrowserTab) -> Text { tab.texts(css(".prompt")).join("") }
 
 pub fn member_count(tab: BrowserTab) -> Int { tab.count(css(".member")) }

@@ -60,7 +60,12 @@ view Target(swing: Swing, pins: (Point, Point), targets: List<Point>) {
       <path class="cross" transform={moved_to(swing.tip)} d="M-7-7L7 7M7-7L-7 7"/>
       if bounds.has(swing.tip) { <Label at={swing.tip} text={words.refusal(reason)}/> }
     } else {
-      <g class="target" transform={moved_to(swing.tip)} on.click={game.swing(swing.side)}>
+      <g
+        class="target"
+        role="presentation"
+        transform={moved_to(swing.tip)}
+        on.click={game.swing(swing.side)}
+      >
         <circle class="touch" r={touch_radius(swing.tip, targets)}/>
         <g class="spot"><circle r="13"/><path d="M-6 0H6M0-6V6"/></g>
       </g>

@@ -1,9 +1,9 @@
 // The picture of the lot, with the crane in it.
-import ./cargo
 import ./crane
 import ./game
 import ./geometry { Point }
-import ./picture { moved_to }
+import ./loading
+import ./picture
 import ./rigging
 import ./scenery { Scenery }
 
@@ -21,12 +21,14 @@ pub view Scene() {
     aria-label="The building site"
   >
     <Scenery lot={game.job.lot}/>
-    <g transform={moved_to(Point { x: game.job.lot.hook.x, y: cargo.height })}>
-      <cargo.Drawing cargo={game.job.cargo}/>
-    </g>
+    <loading.Load joints={game.frame.joints}/>
     <crane.Members frame={game.frame}/>
     <rigging.LooseBars/>
     <rigging.Outcome targets={targets()}/>
     <crane.Joints joints={game.frame.joints} targets={targets()}/>
+    if game.report is some(report) {
+      <loading.Tags report={report} joints={game.frame.joints}/>
+      <loading.Legend/>
+    }
   </svg>
 }

@@ -1,0 +1,59 @@
+// The panel for a load test: its verdict, and the force in every bar.
+import fields
+import icons { Icon }
+import extra/data_table
+import ./game
+import ./load_test { Reading, Report }
+import ./verdict
+import ./words
+
+pub view Results(report: Report) {
+  <section class="results sheet" class.failed={not report.holds()} aria-label="The load test">
+    <div class="verdict" role="status">
+      <h3>{verdict.headline(report, game.frame)}</h3>
+      <p>{verdict.detail(report)}</p>
+      <p class="muted">{verdict.advice(report, game.frame, game.job)}</p>
+    </div>
+    <div class="tools">
+      <button autofocus on.click={game.end_test()}>
+        <Icon name={icons.wrench}/>"Back to building"
+      </button>
+    </div>
+    <Readings readings={report.readings}/>
+  </section>
+}
+
+data Row { name: Text, bar: Text, force: Int, limit: Int, percent: Int }
+Row is fields.Fields
+
+fn row_for(reading: Reading) -> Row {
+  Row {
+    name: words.member_name(reading.member),
+    bar: words.bar_name(reading.member.bar),
+    force: reading.force,
+    limit: reading.limit(),
+    percent: reading.percent(),
+  }
+}
+
+view Readings(readings: List<Reading>) {
+  live rows = readings.map(row_for)
+  live columns = [
+    data_table.column("name", "Bar"),
+    data_table.column("force", "Force, kg", numeric: true),
+    data_table.column("limit", "Limit", numeric: true),
+    data_table.column("percent", "Used", numeric: true),
+  ]
+  live table = data_table.table(@rows, row => row.name, @columns, default_sort: "-percent")
+
+  <data_table.Table table={@table} label="The force in each bar" cards={false} class="readings">
+    view cell(row, field) {
+      match field {
+        "name" => <span><b>{row.name}</b> " " <small>{row.bar}</small></span>
+        "force" => <span class={verdict.sense(row.force)}>{verdict.signed(row.force)}</span>
+        "limit" => "{row.limit.with_commas()}"
+        else => <b class.over={row.percent > 100}>"{row.percent.with_commas()}%"</b>
+      }
+    }
+  </data_table.Table>
+}
