@@ -4,13 +4,14 @@ import ./game
 import ./geometry { Point }
 import ./picture { moved_to, touch_radius }
 import ./poses
+import ./sag
 import ./steel
 import ./verdict
 import ./words
 
-pub view Members(frame: Frame) {
+pub view Members(frame: Frame, shape: sag.Shape) {
   for i, member in frame.members key i {
-    pin = frame.joints[member.from]
+    pin = shape.joints[member.from]
     mate = frame.members[i ^ 1]
     reading = game.report.map(report => report.readings[i])
     <g
@@ -20,10 +21,10 @@ pub view Members(frame: Frame) {
     >
       <steel.Pinned
         pin={pin}
-        heading={frame.joints[member.to] - pin}
-        swings_from={poses.waiting(pin, frame.joints[mate.from])}
+        heading={shape.joints[member.to] - pin}
+        swings_from={poses.waiting(pin, shape.joints[mate.from])}
       >
-        <steel.Shape bar={member.bar}/>
+        <steel.Shape bar={member.bar} give={shape.gives[i]}/>
       </steel.Pinned>
     </g>
   }

@@ -60,6 +60,8 @@ test "a slender strut buckles and is named, and the load stays on the ground" {
   ]
   expect tab.texts(css(".tag.worst")) == ["BD 319%"]
   wait(3s)
+  expect (tab.attribute(css("[data-name=BD] .paint"), "d") else "").contains("Q")
+  expect tab.attribute(css("[data-name=CD] .paint"), "d") == "M0 0H160"
   expect load_place(tab) == "translate(600 -68)"
 }
 

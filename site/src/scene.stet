@@ -5,6 +5,7 @@ import ./geometry { Point }
 import ./loading
 import ./picture
 import ./rigging
+import ./sag
 import ./scenery { Scenery }
 
 // Every point in the picture that can be pressed.
@@ -14,6 +15,12 @@ fn targets() -> List<Point> {
 }
 
 pub view Scene() {
+  live shape = if game.report is some(report) {
+    sag.under_load(game.frame, report, game.job.weight, game.strain)
+  } else {
+    sag.at_rest(game.frame)
+  }
+
   <svg
     id="scene"
     viewBox="{picture.left} {picture.top} {picture.width} {picture.height}"
@@ -21,13 +28,13 @@ pub view Scene() {
     aria-label="The building site"
   >
     <Scenery lot={game.job.lot}/>
-    <loading.Load joints={game.frame.joints}/>
-    <crane.Members frame={game.frame}/>
+    <loading.Load joints={@shape.joints}/>
+    <crane.Members frame={game.frame} shape={@shape}/>
     <rigging.LooseBars/>
     <rigging.Outcome targets={targets()}/>
-    <crane.Joints joints={game.frame.joints} targets={targets()}/>
+    <crane.Joints joints={@shape.joints} targets={targets()}/>
     if game.report is some(report) {
-      <loading.Tags report={report} joints={game.frame.joints}/>
+      <loading.Tags report={report} joints={@shape.joints}/>
       <loading.Legend/>
     }
   </svg>

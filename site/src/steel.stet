@@ -9,13 +9,28 @@ table thickness(gauge: Gauge) -> Int {
   :stout   => 13
 }
 
-// It lies along the x axis, from the origin. Its color is the CSS variable --paint.
-pub view Shape(bar: Bar) {
-  live outline = "M0 0H{units(F64(bar.length))}"
+// A bar whose ends have been pushed together bows, and one whose ends have been pulled apart
+// breaks.
+fn outline(length: F64, give: F64) -> Text {
+  span = length + give
+  if give < 0.0 {
+    // A parabola that rises this far is as long as the bar.
+    rise = (3.0 * span * -give / 8.0).sqrt()
+    return "M0 0Q{units(span / 2.0)} {units(2.0 * rise)} {units(span)} 0"
+  }
 
-  <path class="edge" d={@outline} stroke-width={thickness(bar.gauge) + 3}/>
-  <path class="paint" d={@outline} stroke-width={thickness(bar.gauge)}/>
-  if bar.gauge == :stout { <path class="rivets" d={@outline}/> }
+  if give == 0.0 { return "M0 0H{units(span)}" }
+  (half, kink) = (units(length / 2.0), units(give * 2.5))
+  "M0 0l{half} {kink}M{units(span)} 0l{-half} {-kink}"
+}
+
+// It lies along the x axis, from the origin. Its color is the CSS variable --paint.
+pub view Shape(bar: Bar, give: F64 = 0.0) {
+  live path = outline(F64(bar.length), give)
+
+  <path class="edge" d={@path} stroke-width={thickness(bar.gauge) + 3}/>
+  <path class="paint" d={@path} stroke-width={thickness(bar.gauge)}/>
+  if bar.gauge == :stout { <path class="rivets" d={@path}/> }
 }
 
 // A bar on a pin, which swings to its heading when it appears, and whenever that changes.
