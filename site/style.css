@@ -24,12 +24,25 @@ html, body { background: var(--paper) }
 .masthead h1 { margin: 0 auto 0 0; font-size: 1.35rem; font-weight: 800; letter-spacing: -0.02em }
 .masthead h1 span { padding: 0 0.3em; border-radius: 4px; background: var(--steel); color: #27313d }
 
-.jobs button, .tools button { border: 1px solid var(--border); background: var(--panel) }
+.jobs button, .tools button:not(.primary) { border: 1px solid var(--border); background: var(--panel) }
 .jobs button:hover, .tools button:enabled:hover { border-color: var(--ink) }
 
 .jobs { display: flex; gap: 5px }
 .jobs button { position: relative; min-width: 36px; padding-inline: 8px; font-weight: 700 }
 .jobs button[aria-current="true"] { border-color: var(--ink); background: var(--ink); color: var(--paper) }
+
+.mark {
+  position: absolute;
+  inset: -6px -5px auto auto;
+  width: 17px;
+  border-radius: 50%;
+  background: var(--goal);
+  color: var(--panel);
+  font-size: 11px;
+  line-height: 17px;
+}
+
+.mark.at_par { background: var(--steel); color: #27313d }
 
 /* The picture is as large as it can be while the heap still shows below it. */
 .workspace {

@@ -28,12 +28,15 @@ view Page() {
 view JobPicker() {
   <nav class="jobs" aria-label="Jobs">
     for i, job in catalog.jobs {
+      standing = game.achieved.standing(job)
       <button
+        title="{job.title}: {standing.label}"
         aria-label="Job {i + 1}: {job.title}"
         aria-current={job.id == game.job.id}
         on.click={game.open(job)}
       >
         "{i + 1}"
+        if standing != :open { <span class="mark {standing.name}">{standing.mark}</span> }
       </button>
     }
   </nav>
@@ -46,6 +49,10 @@ view Brief() {
     <dl class="facts">
       <div><dt>"Load"</dt><dd>"{game.job.weight.with_commas()} kg"</dd></div>
       <div><dt>"Par"</dt><dd>"{game.job.par()} bars"</dd></div>
+      <div><dt>"In the frame"</dt><dd>"{game.frame.members.size} bars"</dd></div>
+      if game.achieved.bests.get(game.job.id) is some(best) {
+        <div><dt>"Your best"</dt><dd>"{best} bars"</dd></div>
+      }
     </dl>
   </section>
 }

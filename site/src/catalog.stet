@@ -9,6 +9,8 @@ pub const jobs: List<Job> = [shed, piano, tank, safe, roof, bell, elephant]
 
 pub fn find(id: Str) -> Job? { jobs.first_where(job => job.id == id) }
 
+pub fn after(job: Job) -> Job? { jobs.get((try jobs.find_where(it => it.id == job.id)) + 1) }
+
 const shed = Job {
   id: "shed",
   title: "Over the Shed",

@@ -22,6 +22,7 @@ var is_testing = false
 // How far the picture has got with showing the test, from 0 to 1. The report doesn't wait for it.
 pub var strain = 0.0
 
+pub live achieved = @saved.value
 pub live frame = Frame.built(@job.lot, @moves)
 pub live outlook = @draft.outlook(@frame)
 pub live report = if @is_testing { load_test.run(@frame, @job.weight) } else { none }
@@ -96,6 +97,10 @@ pub fn start_test() {
   if @is_testing or @frame.members.is_empty() { return }
   put_down()
   @is_testing = true
+  if @is_lifting {
+    (job_id, bar_count) = (@job.id, @frame.members.size)
+    @saved.change(it => it.record_finish(job_id, bar_count))
+  }
 }
 
 pub fn end_test() {

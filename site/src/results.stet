@@ -2,6 +2,7 @@
 import fields
 import icons { Icon }
 import extra/data_table
+import ./catalog
 import ./game
 import ./load_test { Reading, Report }
 import ./verdict
@@ -18,6 +19,11 @@ pub view Results(report: Report) {
       <button autofocus on.click={game.end_test()}>
         <Icon name={icons.wrench}/>"Back to building"
       </button>
+      if game.is_lifting and catalog.after(game.job) is some(next) {
+        <button class="primary" on.click={game.open(next)}>
+          "Next job"<Icon name={icons.arrow_right}/>
+        </button>
+      }
     </div>
     <Readings readings={report.readings}/>
   </section>

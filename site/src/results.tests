@@ -1,5 +1,5 @@
 import test_tabs { BrowserTab, css, open_tab, wait }
-import ./playing { pin_jib, pin_mast, pin_weak_crane, prompt }
+import ./playing { pin, pin_jib, pin_mast, pin_weak_crane, prompt }
 
 with test_tabs
 
@@ -87,4 +87,42 @@ test "a report never outlasts the frame that it's about" {
   tab.click(step)
   wait(3s)
   expect tab.count(css(".results, .tag, .cable")) == 0
+}
+
+test "only a lift marks a job as done, and the mark outlasts the crane" {
+  tab = open_tab("/")
+  pin_mast(tab)
+  tab.click("Load test")
+  expect tab.count(css(".mark")) == 0 and not tab.is_visible("Next job")
+  tab.click("Start over")
+  pin_weak_crane(tab)
+  tab.click("Load test")
+  expect tab.count(css(".mark")) == 0 and not tab.is_visible("Next job")
+
+  tab.click("Undo")
+  pin_jib(tab)
+  tab.click("Load test")
+  expect tab.is_visible("Next job")
+  tab.click("Start over")
+  tab.reload()
+  expect tab.texts(css(".mark")) == ["★"]
+  expect tab.texts(css(".facts dd")) == ["500 kg", "4 bars", "0 bars", "4 bars"]
+}
+
+test "a crane with bars to spare is over par, and a leaner one then earns the star" {
+  tab = open_tab("/")
+  pin_mast(tab)
+  pin_jib(tab)
+  pin(tab, "6 m slender", "A", "8 m slender", "C", "Swing up")
+  tab.click("Load test")
+  expect tab.texts(css(".verdict .muted")) == ["You lifted the hot tub with 6 bars, 2 over par."]
+  expect tab.texts(css(".mark")) == ["✓"] and tab.count(css(".member.idle")) == 2
+
+  tab.click("Undo")
+  tab.click("Load test")
+  tab.click("Redo")
+  tab.click("Load test")
+  expect tab.texts(css(".mark")) == ["★"]
+  tab.click("Next job")
+  expect tab.texts(css(".brief h2")) == ["The Piano"]
 }
