@@ -1,7 +1,9 @@
 // The panel for the pair in progress, which says what to do next.
 import icons { Icon }
 import ./draft { Draft, Slot, Swing }
+import ./foreman { Hint }
 import ./game
+import ./triangle { Side }
 import ./words
 
 pub view Bench() {
@@ -44,7 +46,22 @@ fn is_refused() -> Bool {
   }
 }
 
+fn hint_text(hint: Hint) -> Text {
+  match hint {
+    :pin(move) => "The foreman hands you this pair. “{hinted_swing(move.side)}.”"
+    :take_down(pairs) => "The foreman can't see a quick way on from here. He'd take down the last"
+      + " {if pairs == 1 { "pair" } else { "{pairs} pairs" }}."
+    :test_it => "The foreman nods. “That'll do. Hang the load on it.”"
+  }
+}
+
+fn hinted_swing(side: Side) -> Text {
+  :meets([one, other]) = game.outlook else panic("a hinted pair always meets")
+  if one.side == side { words.swing_name(one, other) } else { words.swing_name(other, one) }
+}
+
 fn prompt() -> Text {
+  if game.hint is some(hint) { return hint_text(hint) }
   match game.outlook {
     :unfinished if game.draft == Draft {} and game.frame.hook_joint() is some(joint) =>
       "Joint {words.joint_name(joint)} is at the hook point. Will it take the load?"

@@ -11,6 +11,13 @@ pub fn Slot.arm(self) -> Arm? { Arm { bar: try @bar, joint: try @joint } }
 
 pub data Draft { first: Slot = Slot {}, second: Slot = Slot {} }
 
+pub fn Draft.holding(move: Move) -> Draft {
+  Draft {
+    first: Slot { bar: move.first.bar, joint: move.first.joint },
+    second: Slot { bar: move.second.bar, joint: move.second.joint },
+  }
+}
+
 pub type Choice = bar(Bar) | joint(Size)
 
 pub fn Draft.has(self, choice: Choice) -> Bool {

@@ -3,6 +3,7 @@ import storage
 import extra/undo { History }
 import ./catalog
 import ./draft { Choice, Draft }
+import ./foreman { Hint }
 import ./frame { Frame, Move }
 import ./job { Job }
 import ./load_test
@@ -17,6 +18,9 @@ pub var job: Job = catalog.find(@saved.value.last_job) else catalog.jobs[0]
 pub var draft = Draft {}
 var moves: List<Move> = saved_moves()
 var history = history_of(@moves)
+
+// This lasts until the player does something else.
+pub var hint: Hint? = none
 var is_testing = false
 
 // How far the picture has got with showing the test, from 0 to 1. The report doesn't wait for it.
@@ -62,15 +66,26 @@ pub fn open(chosen: Job) {
 
 pub fn choose(choice: Choice) {
   end_test()
+  @hint = none
   @draft.choose(choice)
 }
 
-pub fn swap_bars() { @draft.swap_bars() }
+pub fn swap_bars() {
+  @hint = none
+  @draft.swap_bars()
+}
 
 // Lets go of the pair in hand, and takes off any load.
 pub fn put_down() {
   end_test()
+  @hint = none
   @draft = Draft {}
+}
+
+pub fn ask_foreman() {
+  put_down()
+  @hint = foreman.hint(@job, @moves)
+  if @hint is some(:pin(move)) { @draft = Draft.holding(move) }
 }
 
 pub fn swing(side: Side) {

@@ -1,5 +1,5 @@
 import test_tabs { css, open_tab, wait }
-import ./playing { hold, member_count, pin_jib, pin_mast, prompt }
+import ./playing { hold, member_count, pin_jib, pin_mast, pin_weak_crane, prompt }
 
 with test_tabs
 
@@ -79,4 +79,32 @@ test "the game goes on when nothing can be read or saved" {
   pin_mast(tab)
   pin_jib(tab)
   expect member_count(tab) == 4
+}
+
+test "doing what each hint says finishes the last job" {
+  tab = open_tab("/")
+  tab.click("Job 7: The Elephant")
+  for _ in 0..6 {
+    tab.click("Hint")
+    (_, some(advice)) = prompt(tab).cut_text("“") else panic("the hint names no swing")
+    tab.click(advice.replace(".”", ""))
+  }
+
+  tab.click("Hint")
+  expect prompt(tab) == "The foreman nods. “That'll do. Hang the load on it.”"
+  tab.click("Load test")
+  expect tab.is_visible("It holds!")
+}
+
+test "a hint takes nothing down by itself, and goes when the player moves on" {
+  tab = open_tab("/")
+  pin_weak_crane(tab)
+  tab.click("Hint")
+  expect prompt(tab).ends_with("He'd take down the last pair.") and member_count(tab) == 4
+  tab.click("Undo")
+  expect prompt(tab) == "Pick a bar from the heap."
+  tab.click("Hint")
+  expect tab.texts(css(".slot b")) == ["8 m stout", "on joint B", "4 m medium", "on joint C"]
+  tab.click("Swap the two bars")
+  expect not prompt(tab).contains("foreman")
 }

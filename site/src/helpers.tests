@@ -29,5 +29,11 @@ pub data Attempt { first: Choice, on_first: Choice, second: Choice, on_second: C
 // Turns generated numbers into a move that names real bars and joints.
 pub fn Attempt.on(self, frame: Frame) -> Move {
   (heap, joints) = (frame.lot.heap, frame.joints.size)
-  pair(heap[@first], @on_first % joints, heap[@second], @on_second % joints, @side)
+  pair(
+    heap[@first % heap.size],
+    @on_first % joints,
+    heap[@second % heap.size],
+    @on_second % joints,
+    @side,
+  )
 }

@@ -13,5 +13,6 @@ pub view Tools() {
     <button disabled={game.frame.members.is_empty()} on.click={game.start_over()}>
       <Icon name={icons.rotate_ccw}/>"Start over"
     </button>
+    <button on.click={game.ask_foreman()}><Icon name={icons.hard_hat}/>"Hint"</button>
   </div>
 }

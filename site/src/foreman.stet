@@ -1,0 +1,73 @@
+// The foreman, who gives hints. He'd rather finish the player's own crane than go back to his plan.
+import ./bars { Bar }
+import ./frame { Arm, Frame, Move }
+import ./geometry { distance }
+import ./job { Job }
+import ./load_test
+import ./lot { hook_radius }
+import ./triangle { Side }
+
+pub type Hint = pin(Move) | take_down(pairs: Size) | test_it
+
+pub fn hint(job: Job, moves: [Move]) -> Hint {
+  if job.is_done_by(moves) { return :test_it }
+  shared = shared_count(job.plan, moves)
+  if shared == moves.size and job.plan.get(shared) is some(move) { return :pin(move) }
+  if way_to_finish(Frame.built(job.lot, moves), job.weight) is some(move) { return :pin(move) }
+  :take_down(moves.size - shared)
+}
+
+// How many moves the two lists have in common before they part.
+fn shared_count(plan: [Move], moves: [Move]) -> Size {
+  var count: Size = 0
+  while count < min(plan.size, moves.size) and are_alike(plan[count], moves[count]) { count += 1 }
+  count
+}
+
+// A pair is the same whichever of its bars was picked first, though left and right change places.
+fn are_alike(a: Move, b: Move) -> Bool {
+  a == b or (a.first == b.second and a.second == b.first and a.side != b.side)
+}
+
+// The next move of a crane that finishes the job in one more pair, or else in two.
+fn way_to_finish(frame: Frame, weight: Int) -> Move? {
+  if frame.hook_joint() is not none { return none }
+  last_move(frame, weight) else return moves_from(arms(frame)).first_where(move => {
+    after(frame, move) is some(next) and last_move(next, weight) is not none
+  })
+}
+
+fn last_move(frame: Frame, weight: Int) -> Move? {
+  reaching = arms(frame).filter(arm => reaches_hook(frame, arm.bar, arm.joint))
+  moves_from(reaching).first_where(move => {
+    after(frame, move) is some(next)
+      and load_test.run(next, weight) is some(report)
+      and report.finishes(next)
+  })
+}
+
+fn reaches_hook(frame: Frame, bar: Bar, joint: Size) -> Bool {
+  (distance(frame.joints[joint], frame.lot.hook) - F64(bar.length)).abs() <= hook_radius
+}
+
+fn arms(frame: Frame) -> List<Arm> {
+  frame.spare_bars().flat_map(bar => List.filled_by(frame.joints.size, joint => Arm { bar, joint }))
+}
+
+fn moves_from(arms: [Arm]) -> List<Move> {
+  var moves = List<Move>()
+  for first in arms {
+    for second in arms {
+      if first.joint >= second.joint or first.bar == second.bar { continue }
+      for side in Side.all { moves.push(Move { first, second, side }) }
+    }
+  }
+
+  moves
+}
+
+fn after(frame: Frame, move: Move) -> Frame? {
+  var next = copy frame
+  next.pin(move) catch _ { return none }
+  next
+}

@@ -1,0 +1,55 @@
+import ./bars { medium, slender, stout }
+import ./catalog { jobs }
+import ./frame { pair }
+import ./helpers { Attempt }
+
+const shed = jobs[0]
+
+fn follow_hints(job: Job, take start: List<Move>) -> List<Move> {
+  var moves = start
+  for _ in 0..20 {
+    match hint(job, moves) {
+      :pin(move) => moves.push(move)
+      :take_down(pairs) => moves.truncate(moves.size - pairs)
+      :test_it => break
+    }
+  }
+
+  moves
+}
+
+test "from a bare lot, the hints build the foreman's crane" {
+  for job in jobs { expect follow_hints(job, []) == job.plan }
+}
+
+test "a pair from the plan counts whichever bar was picked first" {
+  expect shared_count(shed.plan, [pair(medium(5), 1, medium(7), 0, :right)]) == 1
+  expect shared_count(shed.plan, [pair(medium(5), 1, medium(7), 0, :left)]) == 0
+}
+
+test "a crane of the player's own is finished if it can be" {
+  own = pair(slender(6), 0, medium(4), 1, :left)
+  expect follow_hints(shed, [own]) == [own, pair(stout(8), 1, medium(5), 2, :right)]
+}
+
+test "he looks two pairs ahead" {
+  own = pair(medium(8), 0, medium(5), 1, :left)
+  moves = follow_hints(jobs[1], [own])
+  expect moves.size == 3 and moves[0] == own and jobs[1].is_done_by(moves)
+}
+
+test "a crane that's too weak is taken down to where it left the plan" {
+  expect hint(shed, [shed.plan[0], pair(slender(8), 1, medium(4), 2, :right)]) == :take_down(1)
+}
+
+test "from any frame, following the hints finishes the job" (attempts: List<Attempt>) {
+  job = jobs[1]
+  var frame = Frame(job.lot), moves = List<Move>()
+  for attempt in attempts {
+    move = attempt.on(frame)
+    frame.pin(move) catch _ { continue }
+    moves.push(move)
+  }
+
+  expect job.is_done_by(follow_hints(job, moves))
+}
