@@ -3,6 +3,7 @@ import ./bench { Bench }
 import ./catalog
 import ./game
 import ./heap { Heap }
+import ./odd_jobs
 import ./results { Results }
 import ./scene { Scene }
 import ./tools { Tools }
@@ -39,6 +40,12 @@ view JobPicker() {
         if standing != :open { <span class="mark {standing.name}">{standing.mark}</span> }
       </button>
     }
+    <button
+      aria-current={odd_jobs.number_of(game.job.id) is not none}
+      on.click={game.open_odd_job()}
+    >
+      "Odd jobs"
+    </button>
   </nav>
 }
 

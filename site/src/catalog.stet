@@ -4,11 +4,16 @@ import ./frame { pair }
 import ./geometry { Point }
 import ./job { Job }
 import ./lot { Lot, house, tower, wires }
+import ./odd_jobs
 
 pub const jobs: List<Job> = [shed, piano, tank, safe, roof, bell, elephant]
 
-pub fn find(id: Str) -> Job? { jobs.first_where(job => job.id == id) }
+pub fn find(id: Str) -> Job? {
+  if odd_jobs.number_of(id) is some(number) { return odd_jobs.numbered(number) }
+  jobs.first_where(job => job.id == id)
+}
 
+// The listed job that follows this one.
 pub fn after(job: Job) -> Job? { jobs.get((try jobs.find_where(it => it.id == job.id)) + 1) }
 
 const shed = Job {

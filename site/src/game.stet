@@ -7,6 +7,7 @@ import ./foreman { Hint }
 import ./frame { Frame, Move }
 import ./job { Job }
 import ./load_test
+import ./odd_jobs
 import ./progress { Progress }
 import ./triangle { Side }
 
@@ -62,6 +63,13 @@ pub fn open(chosen: Job) {
   @job = chosen
   @saved.change(it => it.last_job = chosen.id)
   load_crane()
+}
+
+// Opens the first odd job that isn't done yet.
+pub fn open_odd_job() { open(odd_jobs.numbered(@achieved.next_odd_job())) }
+
+pub fn open_next() {
+  if catalog.after(@job) is some(next) { open(next) } else { open_odd_job() }
 }
 
 pub fn choose(choice: Choice) {

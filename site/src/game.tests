@@ -1,5 +1,5 @@
 import test_tabs { css, open_tab, wait }
-import ./playing { hold, member_count, pin_jib, pin_mast, pin_weak_crane, prompt }
+import ./playing { follow_hints, hold, member_count, pin_jib, pin_mast, pin_weak_crane, prompt }
 
 with test_tabs
 
@@ -84,13 +84,7 @@ test "the game goes on when nothing can be read or saved" {
 test "doing what each hint says finishes the last job" {
   tab = open_tab("/")
   tab.click("Job 7: The Elephant")
-  for _ in 0..6 {
-    tab.click("Hint")
-    (_, some(advice)) = prompt(tab).cut_text("“") else panic("the hint names no swing")
-    tab.click(advice.replace(".”", ""))
-  }
-
-  tab.click("Hint")
+  follow_hints(tab)
   expect prompt(tab) == "The foreman nods. “That'll do. Hang the load on it.”"
   tab.click("Load test")
   expect tab.is_visible("It holds!")
@@ -107,4 +101,16 @@ test "a hint takes nothing down by itself, and goes when the player moves on" {
   expect tab.texts(css(".slot b")) == ["8 m stout", "on joint B", "4 m medium", "on joint C"]
   tab.click("Swap the two bars")
   expect not prompt(tab).contains("foreman")
+}
+
+test "an odd job is kept through a reload, and finishing it leads to the next" {
+  tab = open_tab("/")
+  tab.click("Odd jobs")
+  follow_hints(tab)
+  bars = member_count(tab)
+  tab.reload()
+  expect tab.texts(css(".brief h2")) == ["Odd Job 1"] and member_count(tab) == bars
+  tab.click("Load test")
+  tab.click("Next job")
+  expect tab.texts(css(".brief h2")) == ["Odd Job 2"] and member_count(tab) == 0
 }

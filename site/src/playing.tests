@@ -26,4 +26,12 @@ pub fn pin_weak_crane(tab: BrowserTab) {
 
 pub fn prompt(tab: BrowserTab) -> Text { tab.texts(css(".prompt")).join("") }
 
+pub fn follow_hints(tab: BrowserTab) {
+  loop {
+    tab.click("Hint")
+    (_, some(advice)) = prompt(tab).cut_text("“Swing ") else return
+    tab.click("Swing " + advice.replace(".”", ""))
+  }
+}
+
 pub fn member_count(tab: BrowserTab) -> Int { tab.count(css(".member")) }

@@ -3,6 +3,7 @@
 import json { Json }
 import ./frame { Move }
 import ./job { Job }
+import ./odd_jobs
 
 pub data Progress {
   last_job: Text = "",
@@ -36,4 +37,10 @@ pub table Standing | mark: Str | label: Str {
 pub fn Progress.standing(self, job: Job) -> Standing {
   best = @bests.get(job.id) else return :open
   if best <= job.par() { :at_par } else { :done }
+}
+
+pub fn Progress.next_odd_job(self) -> odd_jobs.Number {
+  var number: odd_jobs.Number = 1
+  while @bests.has(odd_jobs.id(number)) { number += 1 }
+  number
 }

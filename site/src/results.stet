@@ -2,7 +2,6 @@
 import fields
 import icons { Icon }
 import extra/data_table
-import ./catalog
 import ./game
 import ./load_test { Reading, Report }
 import ./verdict
@@ -19,8 +18,8 @@ pub view Results(report: Report) {
       <button autofocus on.click={game.end_test()}>
         <Icon name={icons.wrench}/>"Back to building"
       </button>
-      if game.is_lifting and catalog.after(game.job) is some(next) {
-        <button class="primary" on.click={game.open(next)}>
+      if game.is_lifting {
+        <button class="primary" on.click={game.open_next()}>
           "Next job"<Icon name={icons.arrow_right}/>
         </button>
       }
