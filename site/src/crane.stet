@@ -2,6 +2,7 @@
 import ./frame { Frame, anchor_count }
 import ./game
 import ./geometry { Point }
+import ./hand
 import ./picture { moved_to, touch_radius }
 import ./poses
 import ./sag
@@ -42,6 +43,8 @@ pub view Joints(joints: List<Point>, targets: List<Point>) {
       aria-label="Joint {words.joint_name(joint)}"
       aria-pressed={game.draft.has(:joint(joint))}
       on.click={game.choose(:joint(joint))}
+      on.pointerenter={hand.hover(:joint(joint), event)}
+      on.pointerleave={hand.leave()}
       on.keydown.enter={game.choose(:joint(joint))}
       on.keydown.space.prevent={game.choose(:joint(joint))}
     >

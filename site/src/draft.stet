@@ -20,6 +20,13 @@ pub fn Draft.holding(move: Move) -> Draft {
 
 pub type Choice = bar(Bar) | joint(Size)
 
+pub fn Choice.is_on_offer(self, frame: Frame) -> Bool {
+  match self {
+    :bar(bar) => frame.is_spare(bar)
+    :joint(joint) => joint < frame.joints.size
+  }
+}
+
 pub fn Draft.has(self, choice: Choice) -> Bool {
   match choice {
     :bar(bar) => @first.bar == bar or @second.bar == bar
@@ -46,6 +53,13 @@ fn toggle<T: Equal + Copy>(edit first: T?, edit second: T?, take chosen: T) {
   } else {
     second = chosen
   }
+}
+
+// Puts a bar straight onto a joint, in place of any that's there.
+pub fn Draft.place(edit self, bar: Bar, joint: Size) {
+  if @has(:bar(bar)) { @choose(:bar(bar)) }
+  is_first = @first.joint == joint or (@second.joint != joint and @first.arm() is none)
+  if is_first { @first = Slot { bar, joint } } else { @second = Slot { bar, joint } }
 }
 
 pub fn Draft.swap_bars(edit self) { (@first.bar, @second.bar) = (@second.bar, @first.bar) }

@@ -40,3 +40,12 @@ test "the outlook has the gap, or both swings with what stops each" {
     Swing { side: :left, tip: Point { x: 10.0, y: -2.0 }, refusal: Refusal.underground },
   ])
 }
+
+test "a dropped bar replaces the one on that joint, or moves if it's already in hand" {
+  var draft = chosen([:bar(stout(8)), a, five, b])
+  draft.place(medium(5), 0)
+  expect draft == chosen([five, a, b])
+  draft.place(medium(3), 2)
+  draft.place(medium(3), 1)
+  expect draft.move(:left) == mast
+}

@@ -1,6 +1,7 @@
 // The state of the game, and all that a player can do to it.
 import storage
 import extra/undo { History }
+import ./bars { Bar }
 import ./catalog
 import ./draft { Choice, Draft }
 import ./foreman { Hint }
@@ -76,6 +77,14 @@ pub fn choose(choice: Choice) {
   end_test()
   @hint = none
   @draft.choose(choice)
+}
+
+pub fn place(bar: Bar, joint: Size) {
+  // The frame may have been changed, by a key or by another tab, while the bar was being carried.
+  if not @frame.is_spare(bar) { return }
+  end_test()
+  @hint = none
+  @draft.place(bar, joint)
 }
 
 pub fn swap_bars() {

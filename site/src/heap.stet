@@ -1,6 +1,7 @@
 // The heap of bars. A bar that's been used leaves its place empty, so the others don't move.
 import ./bars { Bar }
 import ./game
+import ./hand
 import ./picture { units }
 import ./steel
 import ./words
@@ -17,7 +18,13 @@ view HeapBar(bar: Bar) {
     aria-label="{words.bar_name(bar)} bar"
     aria-pressed={game.draft.has(:bar(bar))}
     disabled={not game.frame.is_spare(bar)}
-    on.click={game.choose(:bar(bar))}
+    on.click={hand.click(bar, event)}
+    on.pointerenter={hand.hover(:bar(bar), event)}
+    on.pointerleave={hand.leave()}
+    on.pointerdown={hand.grab(bar, event)}
+    on.pointermove={hand.drag(event)}
+    on.pointerup={hand.drop()}
+    on.pointercancel={hand.let_go()}
   >
     <span><b>"{bar.length} m"</b> " {bar.gauge.name}"</span>
     <svg viewBox="-10 -12 {units(9.0) + 20.0} 24" aria-hidden="true"><steel.Shape bar={bar}/></svg>

@@ -33,3 +33,8 @@ pub fn touch_radius(target: Point, all: [Point]) -> F64 {
 pub fn path(points: [Point]) -> Text {
   "M" + points.map(point => "{across(point)} {down(point)}").join("L")
 }
+
+// The point of the lot that's at these fractions of the way across and down the picture.
+pub fn point_at(rightward: F64, downward: F64) -> Point {
+  Point { x: left + rightward * width, y: -(top + downward * height) } / units_per_meter
+}

@@ -4,6 +4,7 @@ import ./game
 import ./geometry { Point }
 import ./loading
 import ./picture
+import ./preview { Preview }
 import ./rigging
 import ./sag
 import ./scenery { Scenery }
@@ -32,6 +33,7 @@ pub view Scene() {
     <crane.Members frame={game.frame} shape={@shape}/>
     <rigging.LooseBars/>
     <rigging.Outcome targets={targets()}/>
+    <Preview/>
     <crane.Joints joints={@shape.joints} targets={targets()}/>
     if game.report is some(report) {
       <loading.Tags report={report} joints={@shape.joints}/>
