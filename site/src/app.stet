@@ -3,15 +3,18 @@ import ./bench { Bench }
 import ./catalog
 import ./game
 import ./heap { Heap }
+import ./help
+import ./keys
 import ./odd_jobs
 import ./results { Results }
 import ./scene { Scene }
 import ./tools { Tools }
 
 view Page() {
-  <div class="page">
+  <div class="page" on.keydown={keys.press(event)}>
     <header class="masthead">
       <h1>"A Crane From " <span>"Odd Bars"</span></h1>
+      <help.Help/>
       <JobPicker/>
     </header>
     <main class="workspace">
@@ -20,7 +23,12 @@ view Page() {
       <Heap/>
       <div class="panel">
         <Tools/>
-        if game.report is some(report) { <Results report={report}/> } else { <Bench/> }
+        if game.report is some(report) {
+          <Results report={report}/>
+        } else {
+          <Bench/>
+          if game.achieved.bests.is_empty() { <help.Steps/> }
+        }
       </div>
     </main>
   </div>

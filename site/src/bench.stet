@@ -14,7 +14,7 @@ pub view Bench() {
         class="icon ghost"
         aria-label="Swap the two bars"
         title="Swap the two bars"
-        disabled={game.draft.first.bar is none or game.draft.second.bar is none}
+        disabled={not game.draft.has_both_bars()}
         on.click={game.swap_bars()}
       >
         <Icon name={icons.arrow_left_right}/>

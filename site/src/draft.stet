@@ -62,6 +62,8 @@ pub fn Draft.place(edit self, bar: Bar, joint: Size) {
   if is_first { @first = Slot { bar, joint } } else { @second = Slot { bar, joint } }
 }
 
+pub fn Draft.has_both_bars(self) -> Bool { @first.bar is not none and @second.bar is not none }
+
 pub fn Draft.swap_bars(edit self) { (@first.bar, @second.bar) = (@second.bar, @first.bar) }
 
 pub fn Draft.move(self, side: Side) -> Move? {

@@ -88,6 +88,7 @@ pub fn place(bar: Bar, joint: Size) {
 }
 
 pub fn swap_bars() {
+  if not @draft.has_both_bars() { return }
   @hint = none
   @draft.swap_bars()
 }

@@ -1,0 +1,57 @@
+// How to play: the steps, which the first job shows, and the full rules in a dialog.
+import icons { Icon }
+import widgets/dialog
+import widgets/shortcuts
+import ./bars { Gauge }
+import ./keys
+import ./words
+
+pub view Steps() {
+  <ol class="steps">
+    <li>"Pick a bar, then a lettered joint to pin it to. You can drag it there too."</li>
+    <li>"Pin a second bar to another joint."</li>
+    <li>"Where their circles cross, the two can meet. Pick a side, and that's a new joint."</li>
+    <li>"Land a joint in the green ring, and run the load test."</li>
+  </ol>
+}
+
+pub view Help() {
+  var is_open = false
+
+  <button class="ghost" on.click={@is_open = true}>
+    <Icon name={icons.circle_help}/>"How to play"
+  </button>
+  if @is_open {
+    <dialog.Dialog aria-label="How to play" on.close={@is_open = false}>
+      <div class="help">
+        <h2 tabindex="-1" autofocus>"How to play"</h2>
+        <Steps/>
+        <Rules/>
+        <h3>"Keys"</h3>
+        <shortcuts.Sheet commands={keys.commands}/>
+        <button class="primary" on.click={@is_open = false}>"Got it"</button>
+      </div>
+    </dialog.Dialog>
+  }
+}
+
+view Rules() {
+  live strengths = Gauge.all.map(gauge => "{words.kilograms(gauge.strength)} if it's {gauge.name}")
+
+  <h3>"Building"</h3>
+  <p>
+    "Bars can't be cut, and each can be used once. They may cross each other, but not a building or"
+    " the wires. Joints need more than a meter between them. Finish within par to earn a star."
+  </p>
+  <h3>"The load test"</h3>
+  <p>
+    <b class="pull">"Blue"</b> " bars are being pulled. A bar of any length takes a pull of"
+    " {@strengths.join(", ")}."
+  </p>
+  <p>
+    <b class="push">"Red"</b>
+    " bars are being pushed, and long, slender ones buckle early. The heap"
+    " shows the push that each can take. Test at any time: until you reach the ring, the load hangs"
+    " from your newest joint."
+  </p>
+}
