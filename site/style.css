@@ -18,7 +18,12 @@
 
 html, body { background: var(--paper) }
 
-.page { max-width: 1560px; margin: 0 auto; padding: 0 20px 20px }
+/* The picture is as large as it can be while two rows of the heap still show below it. */
+.page {
+  max-width: calc(max(600px, (100dvh - 245px) * 1000 / 660) + 460px);
+  margin: 0 auto;
+  padding: 0 20px 12px;
+}
 
 .masthead { display: flex; flex-wrap: wrap; align-items: center; gap: 8px 16px; padding: 12px 0 }
 .masthead h1 { margin: 0 auto 0 0; font-size: 1.35rem; font-weight: 800; letter-spacing: -0.02em }
@@ -44,15 +49,13 @@ html, body { background: var(--paper) }
 
 .mark.at_par { background: var(--steel); color: #27313d }
 
-/* The picture is as large as it can be while the heap still shows below it. */
 .workspace {
   display: grid;
   grid-template:
     "stage brief" auto
     "stage panel" 1fr
-    "heap  panel" auto / minmax(0, max(600px, (100dvh - 225px) * 1000 / 660)) minmax(340px, 420px);
-  justify-content: center;
-  gap: 12px 20px;
+    "heap  panel" auto / minmax(0, 1fr) clamp(360px, 30vw, 400px);
+  gap: 10px 20px;
 }
 
 .stage { grid-area: stage; align-self: start; overflow: hidden; border-radius: 12px }
@@ -72,7 +75,21 @@ html, body { background: var(--paper) }
 .facts dt { color: var(--muted-foreground); font-size: 0.75rem }
 .facts dd { margin: 0; font-weight: 700 }
 
+dialog { width: min(40rem, 100vw - 24px); max-width: none }
+
 @media (max-width: 900px) {
-  .page { padding-inline: 10px }
-  .workspace { grid-template: "brief" "stage" "heap" "panel" / minmax(0, 1fr) }
+  .page { max-width: 720px; padding-inline: 10px }
+  .workspace { display: flex; flex-direction: column; gap: 10px }
+  .stage { align-self: stretch; --label-scale: 1.3 }
+}
+
+/* On a phone, the picture stays in view while the heap and the panel scroll under it. */
+@media (max-width: 560px) and (orientation: portrait) {
+  .masthead { gap: 6px }
+  .masthead h1 { font-size: 1.15rem }
+  .jobs { flex: 100% }
+  .jobs button { flex: auto; min-width: 0; padding-inline: 4px }
+  .brief h2 { font-size: 1.2rem }
+  .stage { position: sticky; top: 0; z-index: 5; margin-inline: -10px; border-radius: 0; --label-scale: 1.8 }
+  html { scroll-padding-top: 70vw }
 }

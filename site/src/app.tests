@@ -1,5 +1,5 @@
-import test_tabs { css, open_tab }
-import ./playing { hold, member_count, pin, pin_mast, prompt }
+import test_tabs { css, open_blank_tab, open_tab }
+import ./playing { follow_hints, hold, member_count, pin, pin_mast, prompt }
 
 with test_tabs
 
@@ -98,4 +98,37 @@ test "a half-made pair doesn't follow the player to another job" {
   hold(tab, "8 m stout", "C")
   tab.click("Job 2: The Piano")
   expect prompt(tab) == "Pick a bar from the heap." and member_count(tab) == 0
+}
+
+test "the pair in hand can be put down" {
+  tab = open_tab("/")
+  pin_mast(tab)
+  hold(tab, "8 m stout", "B")
+  tab.click("Put the pair down")
+  expect tab.count(css(".loose")) == 0 and member_count(tab) == 2
+  expect tab.texts(css(".heap h3"))[0].starts_with("The heap 4 bars left")
+}
+
+test "on a phone, a pair is pinned by taps, and the largest job's results fit" {
+  set_time_limit(60s)
+  tab = open_blank_tab()
+  tab.add_touch_screen()
+  tab.resize(360, 740)
+  tab.visit("/")
+  for target in ["7 m medium bar", "Joint A", "5 m medium bar", "Joint B"] { tab.tap(target) }
+  tab.tap(css(".target"))
+  expect member_count(tab) == 2
+
+  tab.click("Job 7: The Elephant")
+  follow_hints(tab)
+  tab.click("Load test")
+  expect not tab.overflows_horizontally(css("html"))
+  expect not tab.overflows_horizontally(css(".readings"))
+}
+
+test "nothing that's clicked at random breaks the page" {
+  set_time_limit(120s)
+  tab = open_tab("/")
+  pin_mast(tab)
+  tab.run_random_steps(150)
 }

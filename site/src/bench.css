@@ -1,5 +1,7 @@
 .slots { display: grid; grid-template-columns: 1fr auto 1fr; align-items: center; gap: 4px }
 
+.pair-buttons { display: grid }
+
 .slot {
   display: grid;
   align-content: center;

@@ -10,15 +10,7 @@ pub view Bench() {
   <section class="bench sheet" aria-label="The next pair">
     <div class="slots">
       <SlotCard slot={game.draft.first}/>
-      <button
-        class="icon ghost"
-        aria-label="Swap the two bars"
-        title="Swap the two bars"
-        disabled={not game.draft.has_both_bars()}
-        on.click={game.swap_bars()}
-      >
-        <Icon name={icons.arrow_left_right}/>
-      </button>
+      <PairButtons/>
       <SlotCard slot={game.draft.second}/>
     </div>
     <p class="prompt" class.refusal={is_refused()} role="status">{prompt()}</p>
@@ -97,5 +89,28 @@ view SwingButton(swing: Swing, other: Swing) {
         {words.nearness(game.frame, swing.tip)}
       }
     </small>
+  </div>
+}
+
+view PairButtons() {
+  <div class="pair-buttons">
+    <button
+      class="icon ghost"
+      aria-label="Swap the two bars"
+      title="Swap the two bars"
+      disabled={not game.draft.has_both_bars()}
+      on.click={game.swap_bars()}
+    >
+      <Icon name={icons.arrow_left_right}/>
+    </button>
+    <button
+      class="icon ghost"
+      aria-label="Put the pair down"
+      title="Put the pair down"
+      disabled={game.draft == Draft {}}
+      on.click={game.put_down()}
+    >
+      <Icon name={icons.x}/>
+    </button>
   </div>
 }

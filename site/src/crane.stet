@@ -25,7 +25,10 @@ pub view Members(frame: Frame, shape: sag.Shape) {
         heading={shape.joints[member.to] - pin}
         swings_from={poses.waiting(pin, shape.joints[mate.from])}
       >
-        <steel.Shape bar={member.bar} give={shape.gives[i]}/>
+        // A bar that points left is flipped, so that it too bows away from the roofs below.
+        <g transform="scale(1 {if shape.joints[member.to].x < pin.x { -1 } else { 1 }})">
+          <steel.Shape bar={member.bar} give={shape.gives[i]}/>
+        </g>
       </steel.Pinned>
     </g>
   }

@@ -1,4 +1,6 @@
-.heap { grid-area: heap; display: grid; grid-template-columns: repeat(auto-fill, minmax(98px, 1fr)); align-content: start; gap: 6px }
+.heap { grid-area: heap }
+h3 { margin: 0 0 4px; font-size: 0.85rem }
+.bars { display: grid; grid-template-columns: repeat(auto-fit, minmax(97px, 1fr)); gap: 6px }
 
 button {
   display: grid;
@@ -23,5 +25,10 @@ button[aria-pressed="true"] {
   box-shadow: 0 0 0 1px var(--held);
 }
 
-svg { width: 100%; height: 12px; overflow: visible; transform: scaleY(2.2) }
+svg { width: 100%; height: 12px; overflow: visible; scale: 1 2 }
 small { color: var(--muted-foreground); font-size: 0.7rem }
+
+@media (max-width: 560px) {
+  .bars { grid-template-columns: repeat(4, 1fr); gap: 4px }
+  button { gap: 0; padding: 3px 5px; font-size: 0.75rem }
+}

@@ -8,7 +8,16 @@ import ./words
 
 pub view Heap() {
   <section class="heap" aria-label="The heap">
-    for bar in game.job.lot.heap key bar { <HeapBar bar={bar}/> }
+    <h3>
+      "The heap "
+      <small>
+        "{game.frame.spare_bars().size} bars left"
+        <span class="narrow-only">", with the push each can take"</span>
+      </small>
+    </h3>
+    <div class="bars">
+      for bar in game.job.lot.heap key bar { <HeapBar bar={bar}/> }
+    </div>
   </section>
 }
 
@@ -28,6 +37,6 @@ view HeapBar(bar: Bar) {
   >
     <span><b>"{bar.length} m"</b> " {bar.gauge.name}"</span>
     <svg viewBox="-10 -12 {units(9.0) + 20.0} 24" aria-hidden="true"><steel.Shape bar={bar}/></svg>
-    <small>"push ≤ {words.kilograms(bar.push_limit())}"</small>
+    <small><span class="wide-only">"push "</span>"≤ {words.kilograms(bar.push_limit())}"</small>
   </button>
 }

@@ -8,7 +8,7 @@ import ./words
 
 pub view Steps() {
   <ol class="steps">
-    <li>"Pick a bar, then a lettered joint to pin it to. You can drag it there too."</li>
+    <li>"Pick a bar, then a lettered joint to pin it to."</li>
     <li>"Pin a second bar to another joint."</li>
     <li>"Where their circles cross, the two can meet. Pick a side, and that's a new joint."</li>
     <li>"Land a joint in the green ring, and run the load test."</li>
@@ -18,11 +18,11 @@ pub view Steps() {
 pub view Help() {
   var is_open = false
 
-  <button class="ghost" on.click={@is_open = true}>
-    <Icon name={icons.circle_help}/>"How to play"
+  <button class="ghost" aria-label="How to play" on.click={@is_open = true}>
+    <Icon name={icons.circle_help}/><span class="wide-only">"How to play"</span>
   </button>
   if @is_open {
-    <dialog.Dialog aria-label="How to play" on.close={@is_open = false}>
+    <dialog.Dialog aria-label="The rules" on.close={@is_open = false}>
       <div class="help">
         <h2 tabindex="-1" autofocus>"How to play"</h2>
         <Steps/>
@@ -39,6 +39,9 @@ view Rules() {
   live strengths = Gauge.all.map(gauge => "{words.kilograms(gauge.strength)} if it's {gauge.name}")
 
   <h3>"Building"</h3>
+  <p>
+    "With a mouse, you can also drag a bar to its joint. Pick a bar or a joint again to let go of it."
+  </p>
   <p>
     "Bars can't be cut, and each can be used once. They may cross each other, but not a building or"
     " the wires. Joints need more than a meter between them. Finish within par to earn a star."

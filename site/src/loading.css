@@ -14,7 +14,7 @@
 .worst text { fill: var(--panel); font-size: 16px }
 
 .legend path { stroke: var(--tone); stroke-width: 9; stroke-linecap: round }
-.legend text { fill: var(--ink); font-size: 16px; font-weight: 700; dominant-baseline: central }
+.legend text { fill: var(--ink); font-size: calc(7px + 9px * var(--label-scale, 1)); font-weight: 700; dominant-baseline: central }
 
 @media (prefers-reduced-motion: no-preference) {
   .swaying { animation: sway 3s ease-in-out infinite }

@@ -69,10 +69,10 @@ fn tag_place(report: Report, index: Size, joints: [Point]) -> Text {
 }
 
 pub view Legend() {
-  <g class="legend" transform="translate(800 -596)">
+  <g class="legend" transform="translate(770 -596)">
     <path class="push" d="M0 0h26"/>
     <text x="36">"push"</text>
-    <path class="pull" d="M88 0h26"/>
-    <text x="124">"pull"</text>
+    <path class="pull" d="M108 0h26"/>
+    <text x="144">"pull"</text>
   </g>
 }

@@ -1,5 +1,6 @@
 .results { grid-template-columns: minmax(0, 1fr) }
 
+.verdict { outline: none }
 h3 { margin: 0; color: var(--goal); font-size: 1.3rem; font-weight: 800 }
 .failed h3 { color: var(--push) }
 p { margin: 4px 0 0 }

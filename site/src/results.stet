@@ -9,13 +9,13 @@ import ./words
 
 pub view Results(report: Report) {
   <section class="results sheet" class.failed={not report.holds()} aria-label="The load test">
-    <div class="verdict" role="status">
+    <div class="verdict" tabindex="-1" autofocus>
       <h3>{verdict.headline(report, game.frame)}</h3>
       <p>{verdict.detail(report)}</p>
       <p class="muted">{verdict.advice(report, game.frame, game.job)}</p>
     </div>
     <div class="tools">
-      <button autofocus on.click={game.end_test()}>
+      <button on.click={game.end_test()}>
         <Icon name={icons.wrench}/>"Back to building"
       </button>
       if game.is_lifting {

@@ -29,8 +29,8 @@ pub view Scene() {
     aria-label="The building site"
   >
     <Scenery lot={game.job.lot}/>
-    <loading.Load joints={@shape.joints}/>
     <crane.Members frame={game.frame} shape={@shape}/>
+    <loading.Load joints={@shape.joints}/>
     <rigging.LooseBars/>
     <rigging.Outcome targets={targets()}/>
     <Preview/>

@@ -1,13 +1,13 @@
 .sky-top { stop-color: light-dark(#b4dbe4, #101c33) }
 .sky-bottom { stop-color: light-dark(#fdf0d5, #3a3a58) }
-.sun { fill: light-dark(#fff6d2, #e9e4cf30) }
+.sun { fill: light-dark(#fff6d2, #e9e4cf55) }
 .cloud { fill: light-dark(#ffffffa0, #ffffff12) }
 .skyline { fill: light-dark(#9db9c145, #0b132450) }
 .grid { fill: none; stroke: light-dark(#1f3a4a1c, #ffffff14) }
 
 .street { fill: light-dark(#39434f, #161b25) }
 .curb { fill: light-dark(#8a929b, #4a5361) }
-.ruler { fill: #c3cad2; font-size: 13px; text-anchor: middle }
+.ruler { fill: #c3cad2; font-size: calc(13px * var(--label-scale, 1)); text-anchor: middle }
 
 .house .wall { fill: light-dark(#c98f72, #6d4c44) }
 .house .roof { fill: light-dark(#7d4d44, #3f2c2e) }
@@ -33,7 +33,7 @@
 .halo { fill: none; opacity: 0 }
 
 .hook-point text, .warning-sign {
-  font-size: 12px;
+  font-size: calc(12px * var(--label-scale, 1));
   font-weight: 800;
   letter-spacing: 0.08em;
   text-anchor: middle;

@@ -16,7 +16,7 @@ fn outline(length: F64, give: F64) -> Text {
   if give < 0.0 {
     // A parabola that rises this far is as long as the bar.
     rise = (3.0 * span * -give / 8.0).sqrt()
-    return "M0 0Q{units(span / 2.0)} {units(2.0 * rise)} {units(span)} 0"
+    return "M0 0Q{units(span / 2.0)} {units(-2.0 * rise)} {units(span)} 0"
   }
 
   if give == 0.0 { return "M0 0H{units(span)}" }
