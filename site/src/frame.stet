@@ -22,6 +22,8 @@ pub fn pair(first: Bar, on_first: Size, second: Bar, on_second: Size, side: Side
 // A bar in the frame, from the joint that it was pinned to, to the one that it made.
 pub data Member { bar: Bar, from: Size, to: Size }
 
+spec fn Member.is_for(self, arm: Arm) -> Bool { @bar == arm.bar and @from == arm.joint }
+
 pub type Refusal =
   | bar_unavailable
   | no_such_joint
@@ -39,7 +41,11 @@ pub type Frame {
 }
   // The anchors never move.
   claim @joints.size >= 2 and @joints[0] == @lot.anchors.0 and @joints[1] == @lot.anchors.1
+  // Joints stay on the lot, and apart from each other.
   claim every joint in @joints { bounds.has(joint) }
+  claim every later in 0..@joints.size {
+    every earlier in 0..later { are_apart(@joints[earlier], @joints[later]) }
+  }
   // Every other joint is held by two bars from two different, older joints.
   claim @members.size == 2 * (@joints.size - 2)
   claim every i, member in @members { member.from < member.to and member.to == 2 + i / 2 }
@@ -123,6 +129,12 @@ pub fn Frame.pin(edit self, move: Move) {
   claim if succeeds { @joints.size == old @joints.size + 1 }
   claim every i, joint in old @joints { @joints[i] == joint }
   claim every i, member in old @members { @members[i] == member }
+
+  // The two new bars are the ones that were chosen, on the joints that were chosen.
+  claim if succeeds {
+    @members[old @members.size].is_for(move.first)
+      and @members[old @members.size + 1].is_for(move.second)
+  }
 
   tip = @check(move)
   to = @joints.size

@@ -74,7 +74,15 @@ pub fn run(frame: Frame, weight: Int) -> Report? {
 }
 
 // The job is done when the frame reaches the hook point and holds the weight there.
-pub fn Report.finishes(self, frame: Frame) -> Bool { frame.hook_joint() == @loaded and @holds() }
+pub fn Report.finishes(self, frame: Frame) -> Bool {
+  // No job is passed with the weight hanging from somewhere else, or with any bar overloaded.
+  claim if result { frame.lot.is_at_hook(frame.joints[@loaded]) }
+  claim if result {
+    every reading in @readings { within_limits(reading.member.bar, reading.force) }
+  }
+
+  frame.hook_joint() == @loaded and @holds()
+}
 
 // Of bars that tie, this finds the oldest.
 fn find_worst(readings: [Reading]) -> Size {

@@ -25,6 +25,24 @@ pub fn spans(length: Length, a: Point, b: Point) -> Bool {
 pub fn is_nearby(point: Point) -> Bool { point.x.abs() <= 100.0 and point.y.abs() <= 100.0 }
 
 pub fn misfit(span: F64, first: Length, second: Length) -> Misfit? {
+  require 0.0 <= span <= 1000.0
+
+  // A pair that can't meet is given its gap, and one that clearly can is never refused.
+  spec longest = F64(first + second)
+  spec shortest = F64(max(first, second) - min(first, second))
+  claim if span > longest + 1e-6 {
+    result is some(:too_short(gap)) and (longest + gap - span).abs() <= 1e-9
+  }
+
+  claim if span < shortest - 1e-6 {
+    result is some(:too_uneven(gap)) and (span + gap - shortest).abs() <= 1e-9
+  }
+
+  claim if shortest + 0.011 <= span <= longest - 0.011 { result is none }
+
+  // No pair is accepted if it would lie flat.
+  claim if result is none { shortest + 0.009 <= span <= longest - 0.009 }
+
   shortfall = span - F64(first + second)
   overshoot = F64((first - second).abs()) - span
   if shortfall > rounding { return Misfit.too_short(shortfall) }
