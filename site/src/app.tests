@@ -132,3 +132,30 @@ test "nothing that's clicked at random breaks the page" {
   pin_mast(tab)
   tab.run_random_steps(150)
 }
+
+test "the heap lists each bar with the push that it can take" {
+  tab = open_tab("/")
+  expect tab.texts(css(".bars small"))
+    == ["3,750", "2,400", "500", "1,224", "281", "3,125"].map(limit => "push ≤ {limit} kg")
+}
+
+test "a building is drawn exactly where it's in the way" {
+  tab = open_tab("/")
+  tab.click("Job 2: The Piano")
+  expect tab.attribute(css(".obstacle"), "transform") == "translate(440 -160)"
+  expect tab.attribute(css(".wall"), "width") == "140"
+  expect tab.attribute(css(".wall"), "height") == "160"
+}
+
+test "each spot in the picture pins the joint at that spot" {
+  tab = open_tab("/")
+  tab.click("Job 5: Roof to Roof")
+  pin(tab, "6 m stout", "A", "6 m slender", "B", "Swing up")
+  hold(tab, "4 m medium", "B")
+  hold(tab, "4 m stout", "C")
+  expect tab.count(css(".target")) == 2
+  target = css(each(".swing:has(+ .swing) .target", ".swing + .swing .target"))
+  spot = tab.attribute(target, "transform")
+  tab.click(target)
+  expect tab.attribute("Joint D", "transform") == spot
+}

@@ -50,3 +50,10 @@ test "whatever is tried, the joints stay apart and no bar goes missing" (attempt
     expect frame.spare_bars().size + frame.members.size == 18
   }
 }
+
+test "a joint has to be within half a meter of the hook point" {
+  for (y, reaches) in [(4.49, true), (4.51, false)] {
+    frame = Frame.built(Lot { ..test_lot(), hook: Point { x: 14.0, y } }, [mast, jib])
+    expect (frame.hook_joint() == 3) == reaches
+  }
+}

@@ -1,4 +1,4 @@
-import test_tabs { css, open_tab }
+import test_tabs { css, open_tab, wait }
 import ./playing { hold, pin_mast, prompt }
 
 with test_tabs
@@ -43,4 +43,15 @@ test "a joint that's undone from under the pointer leaves no preview" {
   tab.press_in("Undo", "enter")
   tab.press_in("8 m stout bar", "enter")
   expect tab.count(css(".range")) == 0
+}
+
+test "a bar that another tab uses in the middle of a drag can't be dropped" {
+  (tab, other) = (open_tab("/"), open_tab("/"))
+  tab.hover("7 m medium bar")
+  tab.pointer_down()
+  tab.point_at("Joint A", 40.0, 40.0)
+  pin_mast(other)
+  wait(1s)
+  tab.pointer_up()
+  expect tab.count(css(".carried")) == 0 and prompt(tab) == "Pick a bar from the heap."
 }

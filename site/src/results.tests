@@ -126,3 +126,12 @@ test "a crane with bars to spare is over par, and a leaner one then earns the st
   tab.click("Next job")
   expect tab.texts(css(".brief h2")) == ["The Piano"]
 }
+
+test "a bar's share of its limit sets the depth of its color, and is tagged at its middle" {
+  tab = open_tab("/")
+  pin_mast(tab)
+  pin_jib(tab)
+  tab.click("Load test")
+  expect (tab.attribute(css("[data-name=BD]"), "style") else "").contains("29%")
+  expect tab.attribute(css(".tag", text: "16%"), "transform") == "translate(420 -117.98)"
+}
