@@ -1,4 +1,5 @@
 // A puzzle in which the player pins odd bars together into a crane.
+import widgets/tooltips
 import ./bench { Bench }
 import ./catalog
 import ./game
@@ -31,6 +32,7 @@ view Page() {
         }
       </div>
     </main>
+    <tooltips.Tooltips/>
   </div>
 }
 
@@ -39,7 +41,7 @@ view JobPicker() {
     for i, job in catalog.jobs {
       standing = game.achieved.standing(job)
       <button
-        title="{job.title}: {standing.label}"
+        data-tip="{job.title}: {standing.label}"
         aria-label="Job {i + 1}: {job.title}"
         aria-current={job.id == game.job.id}
         on.click={game.open(job)}

@@ -1,4 +1,4 @@
-import test_tabs { css, open_blank_tab, open_tab }
+import test_tabs { css, open_blank_tab, open_tab, wait }
 import ./playing { follow_hints, hold, member_count, pin, pin_mast, prompt }
 
 with test_tabs
@@ -158,4 +158,11 @@ test "each spot in the picture pins the joint at that spot" {
   spot = tab.attribute(target, "transform")
   tab.click(target)
   expect tab.attribute("Joint D", "transform") == spot
+}
+
+test "resting on a job's number shows its name" {
+  tab = open_tab("/")
+  tab.hover("Job 6: The Bell")
+  wait(1s)
+  expect tab.is_visible("The Bell: not done yet")
 }

@@ -97,7 +97,7 @@ view PairButtons() {
     <button
       class="icon ghost"
       aria-label="Swap the two bars"
-      title="Swap the two bars"
+      data-tip="Swap the two bars"
       disabled={not game.draft.has_both_bars()}
       on.click={game.swap_bars()}
     >
@@ -106,7 +106,7 @@ view PairButtons() {
     <button
       class="icon ghost"
       aria-label="Put the pair down"
-      title="Put the pair down"
+      data-tip="Put the pair down"
       disabled={game.draft == Draft {}}
       on.click={game.put_down()}
     >
