@@ -15,7 +15,7 @@ test "a bar that's dropped away from any joint goes back, and can still be picke
   tab = open_tab("/")
   tab.hover("7 m medium bar")
   tab.pointer_down()
-  tab.point_at(css("#scene"), 600.0, 100.0)
+  tab.point_at(css("#scene"), 600.0, -400.0)
   expect tab.count(css(".carried")) == 1
   tab.pointer_up()
   expect tab.count(css(".carried")) == 0 and prompt(tab) == "Pick a bar from the heap."
