@@ -92,6 +92,28 @@ test "a pair with no room on either side says why, and swapping its bars frees i
   expect not tab.is_disabled("Swing up")
 }
 
+test "a bar can't be swung into a tower" {
+  tab = open_tab("/")
+  tab.click("Job 6: The Bell")
+  hold(tab, "7 m stout", "A")
+  hold(tab, "4 m stout", "B")
+  expect tab.texts(css(".swings small")) == ["Hits a building", "Below the street"]
+  expect tab.is_disabled("Swing up") and tab.count(css(".target")) == 0
+}
+
+test "a bar can't clip the wires, even if its joint would be clear of them" {
+  tab = open_tab("/")
+  tab.click("Job 4: Under the Wires")
+  pin(tab, "5 m slender", "A", "6 m slender", "B", "Swing up")
+  pin(tab, "8 m stout", "A", "5 m stout", "C", "Swing left")
+
+  // The wires end at 14.5 m along, and the higher joint would be at 14.86 m.
+  hold(tab, "7 m medium", "C")
+  hold(tab, "4 m slender", "D")
+  expect tab.texts(css(".swings small")) == ["Too near the wires", "5.5 m from the hook point"]
+  expect tab.is_disabled("Swing up") and tab.count(css(".target")) == 1
+}
+
 test "a half-made pair doesn't follow the player to another job" {
   tab = open_tab("/")
   pin_mast(tab)

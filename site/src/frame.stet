@@ -57,6 +57,7 @@ pub type Frame {
   claim every member in @members {
     @lot.obstacle_between(@joints[member.from], @joints[member.to]) is none
   }
+  claim every member in @members { @lot.is_clear(@joints[member.from], @joints[member.to]) }
   // Every bar came from the heap, and none is used twice.
   claim every member in @members { @lot.heap.has(member.bar) }
   claim every later in 0..@members.size {

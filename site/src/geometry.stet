@@ -1,4 +1,5 @@
 // Plane geometry, in meters, with y pointing up.
+part proofs/geometry
 
 pub data Point { x: F64 = 0.0, y: F64 = 0.0 }
 pub Point is vector
@@ -23,8 +24,38 @@ pub fn Area.has(self, point: Point) -> Bool {
   @left <= point.x <= @right and @bottom <= point.y <= @top
 }
 
+// Rounding can only be bounded for points that aren't far away.
+pub fn is_nearby(point: Point) -> Bool { point.x.abs() <= 100.0 and point.y.abs() <= 100.0 }
+
+pub fn Area.is_nearby(self) -> Bool {
+  @left.abs() <= 100.0 and @right.abs() <= 100.0 and @bottom.abs() <= 100.0 and @top.abs() <= 100.0
+}
+
+// Whether the point that's this share of the way from `a` to `b` is over a micrometer inside.
+spec fn Area.is_entered_at(self, a: Point, b: Point, share: F64) -> Bool {
+  0.0 <= share <= 1.0
+    and @left + 1e-6 < a.x + (b.x - a.x) * share < @right - 1e-6
+    and @bottom + 1e-6 < a.y + (b.y - a.y) * share < @top - 1e-6
+}
+
+// No point of the straight line from `a` to `b` is inside.
+pub spec fn Area.is_avoided(self, a: Point, b: Point) -> Bool {
+  opaque
+
+  every share: F64 { not @is_entered_at(a, b, share) }
+}
+
 // Whether the straight line from `a` to `b` passes through the inside. It may graze an edge.
 pub fn Area.is_crossed(self, a: Point, b: Point) -> Bool {
+  spec is_bar = is_nearby(a) and is_nearby(b) and squared_distance(a, b) > 1.0
+  claim if is_bar and @is_nearby() and not result { @is_avoided(a, b) }
+
+  prove every share: F64 {
+    if is_bar and @is_nearby() and @is_entered_at(a, b, share) { @is_straddled(a, b) }
+  } by {
+    entering_straddles(self, a, b, share)
+  }
+
   if max(a.x, b.x) <= @left or min(a.x, b.x) >= @right { return false }
   if max(a.y, b.y) <= @bottom or min(a.y, b.y) >= @top { return false }
   if a == b { return true }

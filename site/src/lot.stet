@@ -10,7 +10,7 @@ pub const hook_radius = 0.5
 
 pub type Kind = house | tower | wires
 
-pub data Obstacle { kind: Kind, area: Area }
+pub data Obstacle { kind: Kind, area: Area } where area.is_nearby()
 
 pub fn house(left: F64, right: F64, top: F64) -> Obstacle {
   Obstacle { kind: :house, area: Area { left, right, bottom: 0.0, top } }
@@ -32,6 +32,15 @@ pub fn are_apart(a: Point, b: Point) -> Bool { squared_distance(a, b) > 1.0 }
 
 pub fn Lot.is_at_hook(self, point: Point) -> Bool { distance(point, @hook) <= hook_radius }
 
+// No point of a bar from `a` to `b` is inside any obstacle.
+pub spec fn Lot.is_clear(self, a: Point, b: Point) -> Bool {
+  every obstacle in @obstacles { obstacle.area.is_avoided(a, b) }
+}
+
 pub fn Lot.obstacle_between(self, a: Point, b: Point) -> Obstacle? {
+  // Every obstacle counts, whatever its kind.
+  claim (result is none) == every obstacle in @obstacles { not obstacle.area.is_crossed(a, b) }
+  claim if result is some(found) { @obstacles.has(found) and found.area.is_crossed(a, b) }
+
   @obstacles.first_where(obstacle => obstacle.area.is_crossed(a, b))
 }

@@ -1,5 +1,5 @@
 // Where two bars meet when each swings on its own pin.
-import ./geometry { Point, distance, squared_distance }
+import ./geometry { Point, distance, is_nearby, squared_distance }
 
 // A bar's length is always a whole number of meters.
 pub type Length = Int where 1 <= it <= 12
@@ -20,9 +20,6 @@ const least_slack = 0.01
 pub fn spans(length: Length, a: Point, b: Point) -> Bool {
   (squared_distance(a, b) - F64(length * length)).abs() <= 1e-6
 }
-
-// Rounding can only be bounded for points that aren't far away.
-pub fn is_nearby(point: Point) -> Bool { point.x.abs() <= 100.0 and point.y.abs() <= 100.0 }
 
 pub fn misfit(span: F64, first: Length, second: Length) -> Misfit? {
   require 0.0 <= span <= 1000.0

@@ -1,0 +1,80 @@
+// Why testing an area's edges and corners finds every line that passes through it.
+part of geometry
+
+// How far to the left of the line from `a` to `b` a point is, times the line's length.
+spec fn turn_to(a: Point, b: Point, x: F64, y: F64) -> F64 {
+  (b.x - a.x) * (y - a.y) - (b.y - a.y) * (x - a.x)
+}
+
+// The line reaches past each edge, and has corners on both sides of it.
+spec fn Area.is_straddled(self, a: Point, b: Point) -> Bool {
+  (low_left, high_left) = (turn_to(a, b, @left, @bottom), turn_to(a, b, @left, @top))
+  (low_right, high_right) = (turn_to(a, b, @right, @bottom), turn_to(a, b, @right, @top))
+  max(a.x, b.x) > @left
+    and min(a.x, b.x) < @right
+    and max(a.y, b.y) > @bottom
+    and min(a.y, b.y) < @top
+    and (low_left > 0.0 or high_left > 0.0 or low_right > 0.0 or high_right > 0.0)
+    and (low_left < 0.0 or high_left < 0.0 or low_right < 0.0 or high_right < 0.0)
+}
+
+proof fn entering_straddles(area: Area, a: Point, b: Point, share: F64) {
+  require is_nearby(a), is_nearby(b), squared_distance(a, b) > 1.0
+  require area.is_nearby(), area.is_entered_at(a, b, share)
+  claim area.is_straddled(a, b)
+
+  stays_between(a.x, b.x, share)
+  stays_between(a.y, b.y, share)
+  spec x = a.x + (b.x - a.x) * share
+  spec y = a.y + (b.y - a.y) * share
+  prove area.left + 9e-7 <= x <= area.right - 9e-7, area.bottom + 9e-7 <= y <= area.top - 9e-7
+  prove max(a.x, b.x) > area.left, min(a.x, b.x) < area.right
+  prove max(a.y, b.y) > area.bottom, min(a.y, b.y) < area.top
+  prove area.left - x <= -5e-7, area.right - x >= 5e-7
+  prove area.bottom - y <= -5e-7, area.top - y >= 5e-7
+  corner_turns(a, b, share, area.left, area.bottom)
+  corner_turns(a, b, share, area.left, area.top)
+  corner_turns(a, b, share, area.right, area.bottom)
+  corner_turns(a, b, share, area.right, area.top)
+}
+
+proof fn stays_between(from: F64, to: F64, share: F64) {
+  require from.abs() <= 100.0, to.abs() <= 100.0, 0.0 <= share <= 1.0
+  claim min(from, to) - 1e-9 <= from + (to - from) * share <= max(from, to) + 1e-9
+
+  if from <= to {
+    prove from - 1e-9 <= from + (to - from) * share <= to + 1e-9
+  } else {
+    prove to - 1e-9 <= from + (to - from) * share <= from + 1e-9
+  }
+}
+
+// A corner's side can be judged from any point on the line, and so from the one that's inside.
+proof fn corner_turns(a: Point, b: Point, share: F64, x: F64, y: F64) {
+  require is_nearby(a), is_nearby(b), squared_distance(a, b) > 1.0
+  require 0.0 <= share <= 1.0, x.abs() <= 100.0, y.abs() <= 100.0
+
+  spec dx = b.x - a.x
+  spec dy = b.y - a.y
+  spec across = x - (a.x + dx * share)
+  spec up = y - (a.y + dy * share)
+  claim if points_along(up, dx) and points_along(-across, dy) { turn_to(a, b, x, y) > 0.0 }
+  claim if points_along(-up, dx) and points_along(across, dy) { turn_to(a, b, x, y) < 0.0 }
+
+  prove dx.abs() >= 0.5 or dy.abs() >= 0.5
+  prove (turn_to(a, b, x, y) - (dx * up - dy * across)).abs() <= 1e-9
+  product_sign(dx, up)
+  product_sign(dy, across)
+}
+
+spec fn points_along(offset: F64, step: F64) -> Bool {
+  if step >= 0.0 { offset >= 5e-7 } else { offset <= -5e-7 }
+}
+
+proof fn product_sign(step: F64, offset: F64) {
+  require step.abs() <= 201.0, offset.abs() <= 401.0
+
+  spec least = if step.abs() >= 0.5 { 2e-7 } else { -1e-9 }
+  claim if points_along(offset, step) { step * offset >= least }
+  claim if points_along(-offset, step) { step * offset <= -least }
+}
