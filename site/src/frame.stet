@@ -2,7 +2,7 @@
 import ./bars { Bar }
 import ./geometry { Point }
 import ./lot { Lot, Obstacle, are_apart, bounds }
-import ./triangle { Misfit, Side, apex, spans }
+import ./triangle { Misfit, Side, apex, spans, stands_out }
 
 // Joints are numbered in the order they were made, and the first two are the anchors.
 pub const anchor_count = 2
@@ -23,6 +23,10 @@ pub fn pair(first: Bar, on_first: Size, second: Bar, on_second: Size, side: Side
 pub data Member { bar: Bar, from: Size, to: Size }
 
 spec fn Member.is_for(self, arm: Arm) -> Bool { @bar == arm.bar and @from == arm.joint }
+
+pub spec fn is_braced(tip: Point, a: Point, b: Point) -> Bool {
+  stands_out(tip, :left, a, b) or stands_out(tip, :right, a, b)
+}
 
 pub type Refusal =
   | bar_unavailable
@@ -50,6 +54,14 @@ pub type Frame {
   claim @members.size == 2 * (@joints.size - 2)
   claim every i, member in @members { member.from < member.to and member.to == 2 + i / 2 }
   claim every pair in 0..@joints.size - 2 { @members[2 * pair].from != @members[2 * pair + 1].from }
+  // The frame is rigid, since no pair lies flat.
+  claim every pair in 0..@joints.size - 2 {
+    is_braced(
+      @joints[2 + pair],
+      @joints[@members[2 * pair].from],
+      @joints[@members[2 * pair + 1].from],
+    )
+  }
   // Bars keep their lengths, and stay out of the obstacles.
   claim every member in @members {
     spans(member.bar.length, @joints[member.from], @joints[member.to])
@@ -135,6 +147,12 @@ pub fn Frame.pin(edit self, move: Move) {
   claim if succeeds {
     @members[old @members.size].is_for(move.first)
       and @members[old @members.size + 1].is_for(move.second)
+  }
+
+  // They swing to the side that was chosen.
+  claim if succeeds {
+    (a, b) = (@joints[move.first.joint], @joints[move.second.joint])
+    stands_out(@joints[old @joints.size], move.side, a, b)
   }
 
   tip = @check(move)

@@ -1,6 +1,8 @@
 // Where two bars meet when each swings on its own pin.
 import ./geometry { Point, distance, is_nearby, squared_distance }
 
+part proofs/triangle
+
 // A bar's length is always a whole number of meters.
 pub type Length = Int where 1 <= it <= 12
 
@@ -19,6 +21,13 @@ const least_slack = 0.01
 // Whether a bar of this length fits between two points, to a micrometer.
 pub fn spans(length: Length, a: Point, b: Point) -> Bool {
   (squared_distance(a, b) - F64(length * length)).abs() <= 1e-6
+}
+
+// Whether `tip` is on this side of the line from `a` to `b`, and far enough out to be rigid there.
+// `turn` is twice the triangle's area.
+pub spec fn stands_out(tip: Point, side: Side, a: Point, b: Point) -> Bool {
+  turn = (b.x - a.x) * (tip.y - a.y) - (b.y - a.y) * (tip.x - a.x)
+  if side == :left { turn >= 0.05 } else { turn <= -0.05 }
 }
 
 pub fn misfit(span: F64, first: Length, second: Length) -> Misfit? {
@@ -52,28 +61,40 @@ pub fn misfit(span: F64, first: Length, second: Length) -> Misfit? {
 pub fn apex(a: Point, on_a: Length, b: Point, on_b: Length, side: Side) -> Point {
   require is_nearby(a), is_nearby(b), squared_distance(a, b) >= 1.0
   claim if succeeds { spans(on_a, a, result) and spans(on_b, b, result) }
+  claim if succeeds { stands_out(result, side, a, b) }
   claim fails == (misfit(distance(a, b), on_a, on_b) is not none)
+  claim if fails reason { misfit(distance(a, b), on_a, on_b) == reason }
 
   if misfit(distance(a, b), on_a, on_b) is some(reason) { fail reason }
   (a_squared, b_squared) = (F64(on_a * on_a), F64(on_b * on_b))
+  proof slack_gives_area(squared_distance(a, b), on_a, on_b)
   (along, across) = proportions(squared_distance(a, b), a_squared, b_squared, side)
-    else panic("bars with slack to spare always meet")
   place(a, b, along, across, a_squared, b_squared)
 }
 
 // How far the apex is along the base and out to its left, each as a multiple of the base.
-fn proportions(base_squared: F64, a_squared: F64, b_squared: F64, side: Side) -> (F64, F64)? {
+fn proportions(base_squared: F64, a_squared: F64, b_squared: F64, side: Side) -> (F64, F64) {
   require 1.0 <= base_squared <= 600.0, 1.0 <= a_squared <= 144.0, 1.0 <= b_squared <= 144.0
-  claim if result is some((along, across)) {
-    along.abs() <= 13.0
-      and across.abs() <= 13.0
-      and is_hypotenuse(a_squared, along, across, base_squared)
-      and is_hypotenuse(b_squared, along - 1.0, across, base_squared)
+  proved require heron(base_squared, a_squared, b_squared) >= 0.02
+  claim result.0.abs() <= 13.0 and result.1.abs() <= 13.0
+  claim is_hypotenuse(a_squared, result.0, result.1, base_squared)
+  claim is_hypotenuse(b_squared, result.0 - 1.0, result.1, base_squared)
+  claim if side == :left {
+    result.1 * base_squared >= 0.06
+  } else {
+    result.1 * base_squared <= -0.06
   }
 
   along = (a_squared - b_squared + base_squared) / (2.0 * base_squared)
   across_squared = a_squared / base_squared - along * along
-  if across_squared < 0.0 { return none }
+  prove (
+    4.0 * across_squared * base_squared * base_squared - heron(base_squared, a_squared, b_squared)
+  ).abs() <= 1e-4
+  prove across_squared > 0.0
+  prove along.abs() <= 13.0
+  spec height = across_squared.sqrt() * base_squared
+  prove height * height >= 0.0049
+  prove height >= 0.06
   (along, if side == :left { across_squared.sqrt() } else { -across_squared.sqrt() })
 }
 
@@ -85,6 +106,8 @@ fn place(a: Point, b: Point, along: F64, across: F64, a_squared: F64, b_squared:
   proved require is_hypotenuse(b_squared, along - 1.0, across, squared_distance(a, b))
   claim (squared_distance(a, result) - a_squared).abs() <= 1e-6
   claim (squared_distance(b, result) - b_squared).abs() <= 1e-6
+  claim if across * squared_distance(a, b) >= 0.06 { stands_out(result, :left, a, b) }
+  claim if across * squared_distance(a, b) <= -0.06 { stands_out(result, :right, a, b) }
 
   (dx, dy) = (b.x - a.x, b.y - a.y)
   Point { x: a.x + along * dx - across * dy, y: a.y + along * dy + across * dx }
