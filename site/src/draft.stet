@@ -77,6 +77,16 @@ pub type Outlook = unfinished | misfit(Misfit) | meets(List<Swing>)
 
 // What would come of this pair. The higher swing is first, or the left if they're side by side.
 pub fn Draft.outlook(self, frame: Frame) -> Outlook {
+  // A pair that makes no triangle is given its own gap, and no other pair is said to miss.
+  claim if @move(:left) is some(move) and frame.is_pair(move) {
+    match frame.misfit_of(move) {
+      some(reason) => identical(result, Outlook.misfit(reason))
+      none => result is :meets(_)
+    }
+  } else {
+    result is :unfinished
+  }
+
   var swings = List<Swing>()
   for side in Side.all {
     move = @move(side) else return :unfinished
@@ -91,6 +101,8 @@ pub fn Draft.outlook(self, frame: Frame) -> Outlook {
 }
 
 fn refusal_of(frame: Frame, move: Move) -> Refusal? {
+  claim (result is none) == frame.allows(move)
+
   _ = frame.check(move) catch refusal { return refusal }
   none
 }

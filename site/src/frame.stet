@@ -1,8 +1,8 @@
 // The frame, which grows by one pair of bars and one joint at a time.
 import ./bars { Bar }
-import ./geometry { Point }
+import ./geometry { Point, distance, pythagoras }
 import ./lot { Lot, Obstacle, are_apart, bounds }
-import ./triangle { Misfit, Side, apex, spans, stands_out }
+import ./triangle { Misfit, Side, apex, misfit, spans, stands_out }
 
 // Joints are numbered in the order they were made, and the first two are the anchors.
 pub const anchor_count = 2
@@ -23,6 +23,8 @@ pub fn pair(first: Bar, on_first: Size, second: Bar, on_second: Size, side: Side
 pub data Member { bar: Bar, from: Size, to: Size }
 
 spec fn Member.is_for(self, arm: Arm) -> Bool { @bar == arm.bar and @from == arm.joint }
+
+spec fn is_on_lot(point: Point) -> Bool { 0.0 <= point.x <= 24.0 and 0.0 <= point.y <= 15.0 }
 
 pub spec fn is_braced(tip: Point, a: Point, b: Point) -> Bool {
   stands_out(tip, :left, a, b) or stands_out(tip, :right, a, b)
@@ -46,9 +48,9 @@ pub type Frame {
   // The anchors never move.
   claim @joints.size >= 2 and @joints[0] == @lot.anchors.0 and @joints[1] == @lot.anchors.1
   // Joints stay on the lot, and apart from each other.
-  claim every joint in @joints { bounds.has(joint) }
+  claim every joint in @joints { is_on_lot(joint) }
   claim every later in 0..@joints.size {
-    every earlier in 0..later { are_apart(@joints[earlier], @joints[later]) }
+    every earlier in 0..later { pythagoras(@joints[earlier], @joints[later]) > 1.0 }
   }
   // Every other joint is held by two bars from two different, older joints.
   claim @members.size == 2 * (@joints.size - 2)
@@ -77,17 +79,39 @@ pub type Frame {
   }
 
 pub fn Frame.new(take lot: Lot) -> Frame {
+  claim identical(result.lot, old lot) and result.members.is_empty()
+
   Frame { joints: [lot.anchors.0, lot.anchors.1], members: [], lot }
 }
 
 // Makes the moves in order, and stops at the first that's refused.
 pub fn Frame.built(take lot: Lot, moves: [Move]) -> Frame {
+  claim identical(result.lot, old lot) and result.pair_count() <= moves.size
+  claim every pair in 0..result.pair_count() { result.follows(pair, moves[pair]) }
+  claim if moves.get(result.pair_count()) is some(next) { not result.allows(next) }
+
   var frame = Frame(lot)
-  for move in moves {
+  for done, move in moves {
+    invariant identical(frame.lot, old lot) and frame.pair_count() == done
+    invariant every pair in 0..done { frame.follows(pair, moves[pair]) }
+
     frame.pin(move) catch _ { break }
   }
 
   frame
+}
+
+// This pair has the move's two bars, on its two joints, and swung to its side.
+spec fn Frame.follows(self, pair: Int, move: Move) -> Bool {
+  0 <= pair < @joints.size - 2
+    and @members[2 * pair].is_for(move.first)
+    and @members[2 * pair + 1].is_for(move.second)
+    and stands_out(
+      @joints[2 + pair],
+      move.side,
+      @joints[move.first.joint],
+      @joints[move.second.joint],
+    )
 }
 
 pub fn Frame.pair_count(self) -> Size { @joints.size - anchor_count }
@@ -101,8 +125,41 @@ pub fn Frame.spare_bars(self) -> List<Bar> { @lot.heap.filter(bar => @is_spare(b
 // The joint that has reached the hook point, if one has.
 pub fn Frame.hook_joint(self) -> Size? { @joints.find_where(joint => @lot.is_at_hook(joint)) }
 
+// The move has two different bars that are still in the heap, on two different joints.
+pub spec fn Frame.is_pair(self, move: Move) -> Bool {
+  (first, second) = (move.first, move.second)
+  first.bar != second.bar
+    and @lot.heap.has(first.bar)
+    and @lot.heap.has(second.bar)
+    and (every member in @members { member.bar != first.bar and member.bar != second.bar })
+    and first.joint != second.joint
+    and max(first.joint, second.joint) < @joints.size
+}
+
+// Why the pair makes no triangle, by the distance between its own two pins.
+pub spec fn Frame.misfit_of(self, move: Move) -> Misfit? {
+  require @is_pair(move)
+
+  span = distance(@joints[move.first.joint], @joints[move.second.joint])
+  misfit(span, move.first.bar.length, move.second.bar.length)
+}
+
+// The pair meets at a point that's on the lot and away from every joint, with nothing in its way.
+pub spec fn Frame.allows(self, move: Move) -> Bool {
+  @meeting_point(move) returns tip
+    and is_on_lot(tip)
+    and (every joint in @joints { pythagoras(joint, tip) > 1.0 })
+    and @lot.obstacle_between(@joints[move.first.joint], tip) is none
+    and @lot.obstacle_between(@joints[move.second.joint], tip) is none
+}
+
 // Where the move's two bars would meet, if nothing were in the way.
 pub fn Frame.meeting_point(self, move: Move) -> Point {
+  claim succeeds == (@is_pair(move) and @misfit_of(move) is none)
+  claim if @is_pair(move) and @misfit_of(move) is some(reason) { fails Refusal.misfit(reason) }
+  claim if fails Refusal.misfit(_) { @is_pair(move) }
+  claim never panics
+
   (first, second) = (move.first, move.second)
   if first.bar == second.bar or not @is_spare(first.bar) or not @is_spare(second.bar) {
     fail Refusal.bar_unavailable
@@ -111,6 +168,7 @@ pub fn Frame.meeting_point(self, move: Move) -> Point {
   a = @joints.get(first.joint) else fail Refusal.no_such_joint
   b = @joints.get(second.joint) else fail Refusal.no_such_joint
   if first.joint == second.joint { fail Refusal.same_joint }
+  prove (pythagoras(a, b) - pythagoras(b, a)).abs() <= 1e-9
   apex(a, first.bar.length, b, second.bar.length, move.side) catch reason {
     fail Refusal.misfit(reason)
   }
@@ -118,6 +176,9 @@ pub fn Frame.meeting_point(self, move: Move) -> Point {
 
 // Where the move would put its joint. It fails if the move isn't allowed.
 pub fn Frame.check(self, move: Move) -> Point {
+  claim succeeds == @allows(move)
+  claim if succeeds { identical(result, @meeting_point(move)) }
+
   tip = @meeting_point(move)
   if tip.y < bounds.bottom { fail Refusal.underground }
   if not bounds.has(tip) { fail Refusal.out_of_bounds }
@@ -137,23 +198,18 @@ fn Frame.check_clear(self, arm: Arm, tip: Point) {
 }
 
 pub fn Frame.pin(edit self, move: Move) {
+  // A pair with room is never refused.
+  claim succeeds == (old self).allows(move)
+
   // A refusal changes nothing, and a new pair moves nothing that was already built.
   claim if fails { identical(self, old self) }
+  claim identical(@lot, old @lot)
   claim if succeeds { @joints.size == old @joints.size + 1 }
-  claim every i, joint in old @joints { @joints[i] == joint }
+  claim every i, joint in old @joints { identical(@joints[i], joint) }
   claim every i, member in old @members { @members[i] == member }
 
-  // The two new bars are the ones that were chosen, on the joints that were chosen.
-  claim if succeeds {
-    @members[old @members.size].is_for(move.first)
-      and @members[old @members.size + 1].is_for(move.second)
-  }
-
-  // They swing to the side that was chosen.
-  claim if succeeds {
-    (a, b) = (@joints[move.first.joint], @joints[move.second.joint])
-    stands_out(@joints[old @joints.size], move.side, a, b)
-  }
+  // The two new bars are the ones that were chosen, on the joints and the side that were chosen.
+  claim if succeeds { @follows(old @pair_count(), move) }
 
   tip = @check(move)
   to = @joints.size

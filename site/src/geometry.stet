@@ -10,7 +10,19 @@ pub fn squared_distance(a: Point, b: Point) -> F64 {
   (b.x - a.x) * (b.x - a.x) + (b.y - a.y) * (b.y - a.y)
 }
 
-pub fn distance(a: Point, b: Point) -> F64 { squared_distance(a, b).sqrt() }
+// Claims measure with this, so that a slip in the code's own formula can't move them too.
+pub spec fn pythagoras(a: Point, b: Point) -> F64 {
+  (across, up) = (b.x - a.x, b.y - a.y)
+  across * across + up * up
+}
+
+pub fn distance(a: Point, b: Point) -> F64 {
+  claim if is_nearby(a) and is_nearby(b) {
+    result >= 0.0 and (result * result - pythagoras(a, b)).abs() <= 1e-9
+  }
+
+  squared_distance(a, b).sqrt()
+}
 
 // A step of one meter from `from` toward `to`, which have to be apart.
 pub fn direction(from: Point, to: Point) -> Point { (to - from) / distance(from, to) }

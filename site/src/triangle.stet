@@ -1,5 +1,5 @@
 // Where two bars meet when each swings on its own pin.
-import ./geometry { Point, distance, is_nearby, squared_distance }
+import ./geometry { Point, distance, is_nearby, pythagoras, squared_distance }
 
 part proofs/triangle
 
@@ -19,8 +19,8 @@ const rounding = 1e-9
 const least_slack = 0.01
 
 // Whether a bar of this length fits between two points, to a micrometer.
-pub fn spans(length: Length, a: Point, b: Point) -> Bool {
-  (squared_distance(a, b) - F64(length * length)).abs() <= 1e-6
+pub spec fn spans(length: Length, a: Point, b: Point) -> Bool {
+  (pythagoras(a, b) - F64(length * length)).abs() <= 1e-6
 }
 
 // Whether `tip` is on this side of the line from `a` to `b`, and far enough out to be rigid there.
@@ -46,6 +46,10 @@ pub fn misfit(span: F64, first: Length, second: Length) -> Misfit? {
 
   claim if shortest + 0.011 <= span <= longest - 0.011 { result is none }
 
+  // A pair is only said to miss if it does, and in the way that it does.
+  claim if result is some(:too_short(gap)) { gap > 0.0 and (longest + gap - span).abs() <= 1e-9 }
+  claim if result is some(:too_uneven(gap)) { gap > 0.0 and (span + gap - shortest).abs() <= 1e-9 }
+
   // No pair is accepted if it would lie flat.
   claim if result is none { shortest + 0.009 <= span <= longest - 0.009 }
 
@@ -59,7 +63,8 @@ pub fn misfit(span: F64, first: Length, second: Length) -> Misfit? {
 
 // Where a bar on the pin `a` meets one on the pin `b`.
 pub fn apex(a: Point, on_a: Length, b: Point, on_b: Length, side: Side) -> Point {
-  require is_nearby(a), is_nearby(b), squared_distance(a, b) >= 1.0
+  // Joints are over a meter apart, and this leaves room for rounding.
+  require is_nearby(a), is_nearby(b), squared_distance(a, b) >= 0.999
   claim if succeeds { spans(on_a, a, result) and spans(on_b, b, result) }
   claim if succeeds { stands_out(result, side, a, b) }
   claim fails == (misfit(distance(a, b), on_a, on_b) is not none)
@@ -74,7 +79,7 @@ pub fn apex(a: Point, on_a: Length, b: Point, on_b: Length, side: Side) -> Point
 
 // How far the apex is along the base and out to its left, each as a multiple of the base.
 fn proportions(base_squared: F64, a_squared: F64, b_squared: F64, side: Side) -> (F64, F64) {
-  require 1.0 <= base_squared <= 600.0, 1.0 <= a_squared <= 144.0, 1.0 <= b_squared <= 144.0
+  require 0.999 <= base_squared <= 600.0, 1.0 <= a_squared <= 144.0, 1.0 <= b_squared <= 144.0
   proved require heron(base_squared, a_squared, b_squared) >= 0.02
   claim result.0.abs() <= 13.0 and result.1.abs() <= 13.0
   claim is_hypotenuse(a_squared, result.0, result.1, base_squared)

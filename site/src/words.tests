@@ -1,5 +1,6 @@
 import ./bars { stout }
 import ./draft { Slot }
+import ./lot { house, tower, wires }
 
 expect joint_name(0) == "A" and joint_name(9) == "J"
 expect gap(1.236) == "1.24 m" and gap(0.004) == "under 0.01 m"
@@ -20,4 +21,12 @@ test "the prompt asks for whatever is missing" {
   expect prompt(Draft { second: pinned }) == "Pick another bar, to swing and meet it."
   expect prompt(Draft { first: pinned, second: Slot { bar: stout(6) } })
     == "Pick a joint to pin the 6 m stout bar to."
+}
+
+test "a swing that has no room says what's in its way" {
+  expect refusal(:blocked(house(1.0, 2.0, 3.0))) == "Hits a building"
+  expect refusal(:blocked(tower(1.0, 2.0, 6.0))) == "Hits a building"
+  expect refusal(:blocked(wires(1.0, 2.0, 9.0))) == "Too near the wires"
+  expect refusal(:crowded(3)) == "Too close to joint D"
+  expect refusal(:out_of_bounds) == "Off the site"
 }

@@ -8,7 +8,7 @@ spec fn heron(base_squared: F64, a_squared: F64, b_squared: F64) -> F64 {
 }
 
 proof fn slack_gives_area(base_squared: F64, first: Length, second: Length) {
-  require 1.0 <= base_squared <= 1e5
+  require 0.999 <= base_squared <= 1e5
   require F64(max(first, second) - min(first, second)) + 0.009 <= base_squared.sqrt()
   require base_squared.sqrt() <= F64(first + second) - 0.009
   claim base_squared <= 600.0
