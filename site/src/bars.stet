@@ -19,8 +19,18 @@ pub fn stout(length: Length) -> Bar { Bar { length, gauge: :stout } }
 pub fn Bar.pull_limit(self) -> Int { @gauge.strength }
 
 // By Euler's law, a bar that's twice as long buckles under a quarter of the push.
+spec fn Bar.buckles_under(self, push: Int) -> Bool { push * @length * @length > @gauge.stiffness }
+
+// Whether the bar stands this force. A pull is positive, and a push is negative.
+pub spec fn Bar.takes(self, force: Int) -> Bool {
+  force.abs() <= @gauge.strength and not @buckles_under(-force)
+}
+
 pub fn Bar.push_limit(self) -> Int {
   claim 0 < result <= @pull_limit()
+
+  // It's the most that neither crushes the steel nor buckles the bar.
+  claim @takes(-result) and not @takes(-result - 1)
 
   min(@gauge.strength, @gauge.stiffness / (@length * @length))
 }
@@ -31,7 +41,9 @@ pub proof fn longer_buckles_sooner(short: Bar, long: Bar) {
   claim long.push_limit() <= short.push_limit()
 }
 
+expect [slender(3), medium(9), stout(5)].map(bar => bar.pull_limit()) == [3000, 5000, 8000]
 expect slender(3).push_limit() == 2000
 expect slender(6).push_limit() == 500
 expect medium(7).push_limit() == 1224
 expect stout(2).push_limit() == 8000
+expect stout(9).push_limit() == 2469

@@ -77,6 +77,7 @@ pub fn forces(frame: Frame, loaded: Size, weight: F64) -> List<F64> {
   require loaded < frame.joints.size
   claim result.size == frame.members.size
   claim are_balanced(frame, result, loaded, weight)
+  claim never panics
 
   var loads = List.filled(frame.joints.size, Point {})
   loads[loaded] = Point { y: -weight }

@@ -1,6 +1,6 @@
 // The place where a crane is built, with all that was delivered there.
 import ./bars { Bar }
-import ./geometry { Area, Point, distance, squared_distance }
+import ./geometry { Area, Point, distance, is_nearby, pythagoras, squared_distance }
 
 // Every joint has to be in here. Its bottom is the street.
 pub const bounds = Area { left: 0.0, right: 24.0, bottom: 0.0, top: 15.0 }
@@ -25,12 +25,22 @@ pub fn wires(left: F64, right: F64, bottom: F64) -> Obstacle {
 }
 
 pub data Lot { anchors: (Point, Point), obstacles: List<Obstacle>, hook: Point, heap: List<Bar> }
-  where bounds.has(anchors.0) and bounds.has(anchors.1) and are_apart(anchors.0, anchors.1)
+  where bounds.has(anchors.0)
+    and bounds.has(anchors.1)
+    and are_apart(anchors.0, anchors.1)
+    and is_nearby(hook)
 
 // Joints need a meter between them, so only one can ever be at the hook point.
 pub fn are_apart(a: Point, b: Point) -> Bool { squared_distance(a, b) > 1.0 }
 
-pub fn Lot.is_at_hook(self, point: Point) -> Bool { distance(point, @hook) <= hook_radius }
+pub fn Lot.is_at_hook(self, point: Point) -> Bool {
+  // That's half a meter, give or take a micrometer.
+  claim if is_nearby(point) {
+    if result { pythagoras(point, @hook) <= 0.250001 } else { pythagoras(point, @hook) >= 0.249999 }
+  }
+
+  distance(point, @hook) <= hook_radius
+}
 
 // No point of a bar from `a` to `b` is inside any obstacle.
 pub spec fn Lot.is_clear(self, a: Point, b: Point) -> Bool {
