@@ -5,11 +5,16 @@ import ./catalog
 import ./game
 import ./heap { Heap }
 import ./help
+import ./job { Job }
 import ./keys
+import ./load_test
 import ./odd_jobs
 import ./results { Results }
 import ./scene { Scene }
 import ./tools { Tools }
+
+// A crane can only be tested with its job's weight, except while an odd job's is being chosen.
+claim never uses load_test.run except [Job.load, odd_jobs.numbered]
 
 view Page() {
   <div class="page" on.keydown={keys.press(event)}>

@@ -3,7 +3,6 @@ import ./bars { Bar }
 import ./frame { Arm, Frame, Move }
 import ./geometry { distance }
 import ./job { Job }
-import ./load_test
 import ./lot { hook_radius }
 import ./triangle { Side }
 
@@ -13,7 +12,7 @@ pub fn hint(job: Job, moves: [Move]) -> Hint {
   if job.is_done_by(moves) { return :test_it }
   shared = shared_count(job.plan, moves)
   if shared == moves.size and job.plan.get(shared) is some(move) { return :pin(move) }
-  if way_to_finish(Frame.built(job.lot, moves), job.weight) is some(move) { return :pin(move) }
+  if way_to_finish(Frame.built(job.lot, moves), job) is some(move) { return :pin(move) }
   :take_down(moves.size - shared)
 }
 
@@ -30,19 +29,17 @@ fn are_alike(a: Move, b: Move) -> Bool {
 }
 
 // The next move of a crane that finishes the job in one more pair, or else in two.
-fn way_to_finish(frame: Frame, weight: Int) -> Move? {
+fn way_to_finish(frame: Frame, job: Job) -> Move? {
   if frame.hook_joint() is not none { return none }
-  last_move(frame, weight) else return moves_from(arms(frame)).first_where(move => {
-    after(frame, move) is some(next) and last_move(next, weight) is not none
+  last_move(frame, job) else return moves_from(arms(frame)).first_where(move => {
+    after(frame, move) is some(next) and last_move(next, job) is not none
   })
 }
 
-fn last_move(frame: Frame, weight: Int) -> Move? {
+fn last_move(frame: Frame, job: Job) -> Move? {
   reaching = arms(frame).filter(arm => reaches_hook(frame, arm.bar, arm.joint))
   moves_from(reaching).first_where(move => {
-    after(frame, move) is some(next)
-      and load_test.run(next, weight) is some(report)
-      and report.finishes(next)
+    after(frame, move) is some(next) and job.load(next) is some(report) and report.finishes(next)
   })
 }
 

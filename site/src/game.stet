@@ -7,7 +7,6 @@ import ./draft { Choice, Draft }
 import ./foreman { Hint }
 import ./frame { Frame, Move }
 import ./job { Job }
-import ./load_test
 import ./odd_jobs
 import ./progress { Progress }
 import ./triangle { Side }
@@ -31,10 +30,17 @@ pub var strain = 0.0
 pub live achieved = @saved.value
 pub live frame = Frame.built(@job.lot, @moves)
 pub live outlook = @draft.outlook(@frame)
-pub live report = if @is_testing { load_test.run(@frame, @job.weight) } else { none }
+pub live report = if @is_testing { @job.load(@frame) } else { none }
 pub live is_lifting = @report is some(report) and report.finishes(@frame)
 pub live can_undo = @history.can_undo()
 pub live can_redo = @history.can_redo()
+
+// The picture and the report are always of the open job, and of the crane as it stands.
+tested claim @frame.lot == @job.lot and @frame.pair_count() == @moves.size
+
+tested claim if @report is some(report) {
+  report.weight == @job.weight and report.readings.map(reading => reading.member) == @frame.members
+}
 
 // Leaves out any moves that the rules no longer allow.
 fn saved_moves() -> List<Move> {

@@ -81,6 +81,16 @@ pub spec fn Report.measures(self, frame: Frame) -> Bool {
   }
 }
 
+// The weight is at the hook point if any joint is, and then holding it finishes the job.
+pub spec fn Report.hangs_rightly_on(self, frame: Frame) -> Bool {
+  if @loaded >= frame.joints.size { return false }
+  if any joint in frame.joints { frame.lot.is_at_hook(joint) } {
+    frame.lot.is_at_hook(frame.joints[@loaded]) and @finishes(frame) == @holds()
+  } else {
+    @loaded == frame.joints.size - 1
+  }
+}
+
 spec fn is_rounded_from(force: Force, pull: F64) -> Bool {
   if pull.abs() <= 1e12 { (F64(force) - pull).abs() <= 0.501 } else { force.abs() == most_force }
 }
@@ -96,13 +106,7 @@ fn rounded(pull: F64) -> Force {
 pub fn run(frame: Frame, weight: Int) -> Report? {
   claim (result is none) == frame.members.is_empty()
   claim if result is some(report) { report.weight == weight and report.measures(frame) }
-  claim if result is some(report) {
-    if any joint in frame.joints { frame.lot.is_at_hook(joint) } {
-      frame.lot.is_at_hook(frame.joints[report.loaded]) and report.finishes(frame) == report.holds()
-    } else {
-      report.loaded == frame.joints.size - 1
-    }
-  }
+  claim if result is some(report) { report.hangs_rightly_on(frame) }
 
   if frame.members.is_empty() { return none }
   loaded = frame.hook_joint() else (frame.joints.size - 1)

@@ -1,5 +1,5 @@
 import test_tabs { BrowserTab, css, open_tab, wait }
-import ./playing { pin, pin_jib, pin_mast, pin_weak_crane, prompt }
+import ./playing { follow_hints, pin, pin_jib, pin_mast, pin_weak_crane, prompt }
 
 with test_tabs
 
@@ -35,6 +35,122 @@ test "a sound crane lifts its load, and lists the force in each bar" {
   wait(3s)
   expect load_place(tab) == "translate(586.66 -239.92)"
 }
+
+test "every job is tested with its own weight, and shows the forces that it makes" {
+  (button, weight, expected) = each(foreman_results)
+  tab = open_tab("/")
+  tab.click(button)
+  expect tab.texts(css(".facts dd"))[0] == weight
+  follow_hints(tab)
+  tab.click("Load test")
+  expect tab.is_visible("It holds!") and rows(tab) == expected
+}
+
+// The rows go by the percentage that's shown, and then by age. The first job is read back above.
+const foreman_results: List<(Text, Text, List<Text>)> = [
+  (
+    "Job 2: The Piano",
+    "350 kg",
+    [
+      "CE 6 m medium | 609 push | 1,666 | 37%",
+      "BC 6 m stout | 1,995 push | 5,555 | 36%",
+      "AC 9 m stout | 1,332 pull | 8,000 | 17%",
+      "CD 4 m medium | 606 push | 3,750 | 17%",
+      "DE 7 m slender | 457 pull | 3,000 | 16%",
+      "BD 8 m medium | 538 pull | 5,000 | 11%",
+    ],
+  ),
+  (
+    "Job 3: Tank Row",
+    "600 kg",
+    [
+      "AC 5 m slender | 1,742 pull | 3,000 | 59%",
+      "DE 4 m medium | 1,849 push | 3,750 | 50%",
+      "CE 6 m medium | 2,367 pull | 5,000 | 48%",
+      "DF 8 m stout | 1,239 push | 3,125 | 40%",
+      "BD 5 m stout | 2,485 push | 8,000 | 32%",
+      "CD 3 m slender | 547 push | 2,000 | 28%",
+      "EF 6 m stout | 1,086 pull | 8,000 | 14%",
+      "BC 4 m slender | 314 pull | 3,000 | 11%",
+    ],
+  ),
+  (
+    "Job 4: Under the Wires",
+    "400 kg",
+    [
+      "AD 8 m stout | 1,539 push | 3,125 | 50%",
+      "BC 6 m slender | 1,321 pull | 3,000 | 45%",
+      "CE 5 m medium | 972 push | 2,400 | 41%",
+      "CD 5 m stout | 1,870 pull | 8,000 | 24%",
+      "EF 7 m stout | 950 push | 4,081 | 24%",
+      "AC 5 m slender | 156 push | 720 | 22%",
+      "DF 7 m medium | 907 pull | 5,000 | 19%",
+      "DE 3 m medium | 495 pull | 5,000 | 10%",
+    ],
+  ),
+  (
+    "Job 5: Roof to Roof",
+    "450 kg",
+    [
+      "DF 7 m medium | 614 push | 1,224 | 51%",
+      "BD 6 m stout | 2,104 push | 5,555 | 38%",
+      "CE 7 m slender | 1,076 pull | 3,000 | 36%",
+      "AC 5 m stout | 2,657 pull | 8,000 | 34%",
+      "DE 4 m medium | 1,186 push | 3,750 | 32%",
+      "BC 3 m medium | 1,200 push | 5,000 | 24%",
+      "CD 5 m medium | 982 pull | 5,000 | 20%",
+      "EF 8 m medium | 861 pull | 5,000 | 18%",
+    ],
+  ),
+  (
+    "Job 6: The Bell",
+    "400 kg",
+    [
+      "CD 4 m slender | 866 push | 1,125 | 77%",
+      "AC 5 m medium | 1,145 push | 2,400 | 48%",
+      "AD 8 m medium | 1,766 pull | 5,000 | 36%",
+      "CE 7 m stout | 1,450 push | 4,081 | 36%",
+      "BC 4 m medium | 1,245 push | 3,750 | 34%",
+      "FG 7 m slender | 895 pull | 3,000 | 30%",
+      "EF 3 m medium | 979 push | 5,000 | 20%",
+      "DF 6 m medium | 917 pull | 5,000 | 19%",
+      "EG 6 m stout | 931 push | 5,555 | 17%",
+      "DE 5 m stout | 220 pull | 8,000 | 3%",
+    ],
+  ),
+  (
+    "Job 7: The Elephant",
+    "350 kg",
+    [
+      "BD 8 m stout | 1,531 push | 3,125 | 49%",
+      "CE 7 m medium | 2,235 pull | 5,000 | 45%",
+      "DF 7 m stout | 1,383 push | 4,081 | 34%",
+      "EF 7 m slender | 748 pull | 3,000 | 25%",
+      "DE 3 m stout | 1,808 push | 8,000 | 23%",
+      "EG 8 m slender | 661 pull | 3,000 | 23%",
+      "FH 5 m medium | 526 push | 2,400 | 22%",
+      "GH 4 m slender | 572 pull | 3,000 | 20%",
+      "CD 5 m stout | 1,208 push | 8,000 | 16%",
+      "AC 6 m stout | 1,186 pull | 8,000 | 15%",
+      "FG 3 m medium | 330 push | 5,000 | 7%",
+      "BC 6 m medium | 19 pull | 5,000 | 1%",
+    ],
+  ),
+  (
+    "Odd jobs",
+    "400 kg",
+    [
+      "BC 4 m medium | 2,970 push | 3,750 | 80%",
+      "AC 6 m slender | 1,734 pull | 3,000 | 58%",
+      "BD 7 m slender | 1,213 pull | 3,000 | 41%",
+      "CE 8 m stout | 904 push | 3,125 | 29%",
+      "DF 8 m medium | 168 push | 937 | 18%",
+      "EF 5 m slender | 457 pull | 3,000 | 16%",
+      "DE 7 m medium | 718 pull | 5,000 | 15%",
+      "CD 4 m stout | 968 push | 8,000 | 13%",
+    ],
+  ),
+]
 
 test "each bar is colored by whether it's pushed or pulled, until the test ends" {
   tab = open_tab("/")
