@@ -137,8 +137,8 @@ pub fn start_test() {
   put_down()
   @is_testing = true
   if @is_lifting {
-    (job_id, bar_count) = (@job.id, @frame.members.size)
-    @saved.change(it => it.record_finish(job_id, bar_count))
+    (lifted, crane) = (@job, @moves)
+    @saved.change(it => it.record_test(lifted, crane))
   }
 }
 

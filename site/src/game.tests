@@ -59,6 +59,32 @@ test "work on another job in another tab leaves this one's pair in hand" {
   expect one.texts(css(".slot b")) == ["9 m stout", "on joint A"]
 }
 
+test "two tabs that build and finish different jobs in turn both keep their work" {
+  (one, other) = (open_tab("/"), open_tab("/"))
+  other.click("Job 2: The Piano")
+  pin_mast(one)
+  follow_hints(other)
+  pin_jib(one)
+  other.click("Load test")
+  one.click("Load test")
+  one.reload()
+  expect one.texts(css(".mark")) == ["★", "★"] and member_count(one) == 6
+  one.click("Job 1: Over the Shed")
+  expect member_count(one) == 4
+}
+
+test "a report goes when another tab changes the crane that it's about" {
+  (one, other) = (open_tab("/"), open_tab("/"))
+  pin_mast(one)
+  pin_jib(one)
+  wait(1s)
+  other.click("Load test")
+  expect other.is_visible("It holds!")
+  one.click("Undo")
+  wait(1s)
+  expect other.count(css(".results, .tag")) == 0 and member_count(other) == 2
+}
+
 test "a saved crane that uses a bar twice is cut back to what the rules allow" {
   tab = open_tab("/")
   pin_mast(tab)

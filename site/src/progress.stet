@@ -1,7 +1,7 @@
 // What's kept between visits. A crane is kept as its moves, which go through the rules again when
 // they're loaded, so saved text can't put up a frame that breaks them.
 import json { Json }
-import ./frame { Move }
+import ./frame { Frame, Move }
 import ./job { Job }
 import ./odd_jobs
 
@@ -17,15 +17,33 @@ pub Progress is Json
 pub fn Progress.crane(self, job_id: Str) -> List<Move> { @cranes.get(job_id) else [] }
 
 pub fn Progress.keep_crane(edit self, job_id: Str, take moves: List<Move>) {
+  // Nothing else that's saved is touched.
+  claim @crane(job_id) == old moves
+  claim every id: Text { id == job_id or @cranes.get(id) == (old @cranes).get(id) }
+  claim identical(@bests, old @bests) and @last_job == old @last_job
+
   if moves.is_empty() { _ = @cranes.swap_remove(job_id) } else { @cranes[job_id] = moves }
 }
 
-pub fn Progress.record_finish(edit self, job_id: Str, bar_count: Size) {
-  // A best is never lost, and never gets worse.
-  claim @bests.get(job_id) is some(best) and best <= bar_count
-  claim every id, before in old @bests { @bests.get(id) is some(after) and after <= before }
+// It judges the crane for itself, so that no caller can mark a job as done without a lift.
+pub fn Progress.record_test(edit self, job: Job, moves: [Move]) {
+  spec bar_count = Frame.built(job.lot, moves).members.size
+  claim if job.is_done_by(moves) {
+    @bests.get(job.id) is some(best)
+      and best <= bar_count
+      and (best == bar_count or (old @bests).get(job.id) == best)
+  } else {
+    identical(self, old self)
+  }
 
-  @bests[job_id] = min(bar_count, @bests.get(job_id) else bar_count)
+  // A best is never lost, and never gets worse. No other job's changes, and nor does any crane.
+  claim every id, before in old @bests { @bests.get(id) is some(after) and after <= before }
+  claim every id: Text { id == job.id or @bests.get(id) == (old @bests).get(id) }
+  claim identical(@cranes, old @cranes)
+
+  if not job.is_done_by(moves) { return }
+  bars = Frame.built(job.lot, moves).members.size
+  @bests[job.id] = min(bars, @bests.get(job.id) else bars)
 }
 
 pub table Standing | mark: Str | label: Str {
@@ -35,6 +53,9 @@ pub table Standing | mark: Str | label: Str {
 }
 
 pub fn Progress.standing(self, job: Job) -> Standing {
+  claim (result == :open) == not @bests.has(job.id)
+  claim (result == :at_par) == (@bests.get(job.id) is some(bars) and bars <= 2 * job.plan.size)
+
   best = @bests.get(job.id) else return :open
   if best <= job.par() { :at_par } else { :done }
 }
