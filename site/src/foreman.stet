@@ -9,6 +9,10 @@ import ./triangle { Side }
 pub type Hint = pin(Move) | take_down(pairs: Size) | test_it
 
 pub fn hint(job: Job, moves: [Move]) -> Hint {
+  // He approves just the cranes that finish the job, and takes down no more than there is.
+  claim (result == :test_it) == job.is_done_by(moves)
+  claim if result is :take_down(pairs) { pairs <= moves.size }
+
   if job.is_done_by(moves) { return :test_it }
   shared = shared_count(job.plan, moves)
   if shared == moves.size and job.plan.get(shared) is some(move) { return :pin(move) }

@@ -1,7 +1,8 @@
 import ./bars { medium, slender, stout }
 import ./catalog { jobs }
 import ./frame { pair }
-import ./helpers { Attempt }
+import ./helpers { Attempt, PairCount, random_crane }
+import ./odd_jobs
 
 const shed = jobs[0]
 
@@ -9,8 +10,15 @@ fn follow_hints(job: Job, take start: List<Move>) -> List<Move> {
   var moves = start
   for _ in 0..20 {
     match hint(job, moves) {
-      :pin(move) => moves.push(move)
-      :take_down(pairs) => moves.truncate(moves.size - pairs)
+      :pin(move) => {
+        // The page panics if it's handed a pair that doesn't meet.
+        expect Frame.built(job.lot, moves).check(move) succeeds
+        moves.push(move)
+      }
+      :take_down(pairs) => {
+        expect pairs > 0
+        moves.truncate(moves.size - pairs)
+      }
       :test_it => break
     }
   }
@@ -52,4 +60,37 @@ test "from any frame, following the hints finishes the job" (attempts: List<Atte
   }
 
   expect job.is_done_by(follow_hints(job, moves))
+}
+
+type JobIndex = Int where 0 <= it < 10
+
+test "in any job, the hints finish a crane that was begun at random" (
+  index: JobIndex,
+  seed: u16,
+  pairs: PairCount,
+) {
+  set_time_limit(120s)
+  job = jobs.get(index) else odd_jobs.numbered(index)
+  expect job.is_done_by(follow_hints(job, random_crane(job.lot, seed, pairs)))
+}
+
+// Picking the other bar first rounds each joint differently, which mustn't tip a plan into refusal.
+test "the foreman's crane works whichever bar of each pair is picked first" {
+  for job in jobs + [1, 2, 3].map(number => odd_jobs.numbered(number)) {
+    for swaps in 0..1 << job.plan.size {
+      moves = List.filled_by(job.plan.size, i => {
+        if ((swaps >> i) & 1) == 1 { swapped(job.plan[i]) } else { job.plan[i] }
+      })
+
+      expect hint(job, moves) == :test_it
+    }
+  }
+}
+
+fn swapped(move: Move) -> Move {
+  Move {
+    first: move.second,
+    second: move.first,
+    side: if move.side == :left { :right } else { :left },
+  }
 }

@@ -1,3 +1,4 @@
+import random
 import ./bars { medium, slender, stout }
 import ./frame { Frame, Move, pair }
 import ./geometry { Area, Point }
@@ -37,3 +38,22 @@ pub fn Attempt.on(self, frame: Frame) -> Move {
     @side,
   )
 }
+
+pub type PairCount = Int where 1 <= it <= 8
+
+// A crane that keeps to the rules. Most attempts are refused, so it takes many to grow a deep one.
+pub fn random_crane(lot: Lot, seed: u16, most_pairs: PairCount) -> List<Move> {
+  var rng = random.new(Int(seed)), frame = Frame(lot), moves = List<Move>()
+  for _ in 0..400 {
+    if moves.size == most_pairs { break }
+    (heap, joints) = (lot.heap, frame.joints.size)
+    (first, second) = (heap[rng.below(heap.size)], heap[rng.below(heap.size)])
+    move = pair(first, rng.below(joints), second, rng.below(joints), Side.all[rng.below(2)])
+    frame.pin(move) catch _ { continue }
+    moves.push(move)
+  }
+
+  moves
+}
+
+expect random_crane(test_lot(), 1, 8).size == 8

@@ -22,6 +22,8 @@ pub fn number_of(job_id: Str) -> Number? {
 }
 
 pub fn numbered(number: Number) -> Job {
+  claim result.is_done_by(result.plan)
+
   var rng = random.new(number)
   loop {
     if propose(edit rng, number) is some(job) and job.is_done_by(job.plan) { return job }

@@ -10,7 +10,7 @@ test "the first hundred can be finished, with distinct bars and a clear drop for
   for number in 1..=100 {
     job = numbered(number)
     (hook, heap) = (job.lot.hook, job.lot.heap)
-    expect job.is_done_by(job.plan)
+    expect job.is_done_by(job.plan) and number_of(job.id) == number
     expect Set.of(heap).size == heap.size and heap.size == job.par() + 4
     expect job.lot.obstacles.all(obstacle => obstacle.area.right + 1.5 <= hook.x)
   }
