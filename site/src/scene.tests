@@ -1,0 +1,116 @@
+// These open the page on generated cranes, and compare what it shows with what the rules say.
+import json
+import test_tabs { BrowserTab, css, open_blank_tab }
+import ./catalog { jobs }
+import ./frame { Frame, Member, Move }
+import ./helpers { PairCount, random_crane }
+import ./job { Job }
+import ./load_test { Reading }
+import ./progress { Progress }
+
+with test_tabs
+
+type JobIndex = Int where 0 <= it < 7
+
+fn open_on(job: Job, crane: [Move]) -> BrowserTab {
+  var saved = Progress { last_job: job.id }
+  saved.keep_crane(job.id, crane)
+  tab = open_blank_tab()
+  tab.visit("/")
+  tab.store(:local, "progress", json.encode(saved))
+  tab.reload()
+  tab
+}
+
+fn letter(joint: Size) -> Text { "ABCDEFGHIJ"[joint..joint + 1] }
+
+fn name_of(member: Member) -> Text { letter(member.from) + letter(member.to) }
+
+fn sense_of(reading: Reading) -> Str {
+  if reading.force == 0 { "idle" } else if reading.force > 0 { "pull" } else { "push" }
+}
+
+fn drawn_at(point: Point) -> Text {
+  "translate({(40.0 * point.x).round_to(2)} {(-40.0 * point.y).round_to(2)})"
+}
+
+test "any crane is drawn as it stands, and the heap offers just the other bars" (
+  index: JobIndex,
+  seed: u16,
+  pairs: PairCount,
+) {
+  set_time_limit(5m)
+  job = jobs[index]
+  crane = random_crane(job.lot, seed, pairs)
+  (frame, tab) = (Frame.built(job.lot, crane), open_on(job, crane))
+  for joint, at in frame.joints {
+    expect tab.attribute("Joint {letter(joint)}", "transform") == drawn_at(at)
+  }
+
+  expect tab.count(css(".member")) == frame.members.size
+  for member in frame.members {
+    drawn = "[data-name={name_of(member)}]"
+    expect tab.attribute(css("{drawn} > g"), "transform") == drawn_at(frame.joints[member.from])
+    expect tab.attribute(css("{drawn} .paint"), "d") == "M0 0H{40 * member.bar.length}"
+  }
+
+  for bar in job.lot.heap {
+    is_used = frame.members.any(member => member.bar == bar)
+    expect tab.is_disabled("{bar.length} m {bar.gauge.name} bar") == is_used
+  }
+}
+
+test "any crane's load test shows its own forces, and names its worst bar" (
+  index: JobIndex,
+  seed: u16,
+  pairs: PairCount,
+) {
+  set_time_limit(5m)
+  job = jobs[index]
+  crane = random_crane(job.lot, seed, pairs)
+  report = load_test.run(Frame.built(job.lot, crane), job.weight) else panic("it has no bars")
+  tab = open_on(job, crane)
+  tab.click("Load test")
+
+  rows = tab.texts(css(".readings tbody td")).chunks(4).map(cells => cells.join(" | "))
+  expect rows.sorted() == report.readings.map(row_for).sorted()
+  for reading in report.readings {
+    expect tab.count(css(".member.{sense_of(reading)}[data-name={name_of(reading.member)}]")) == 1
+  }
+
+  (worst, verdict) = (report.worst(), tab.texts(css(".verdict > *")))
+  name = name_of(worst.member)
+  if report.holds() {
+    expect verdict[0].starts_with("It holds") and tab.count(css(".worst, .over")) == 0
+    expect verdict[1].starts_with("The bar nearest to its limit is {name},")
+  } else {
+    expect verdict[0] == "Bar {name} {if worst.force < 0 { "buckles" } else { "snaps" }}"
+    expect verdict[1].starts_with("The bar furthest over its limit is {name},")
+    expect tab.texts(css(".tag.worst")) == ["{name} {worst.percent()}%"]
+    expect tab.count(css(".over")) == report.readings.count(reading => reading.is_over())
+  }
+}
+
+fn row_for(reading: Reading) -> Text {
+  bar = reading.member.bar
+  force = if reading.force == 0 {
+    "0"
+  } else {
+    "{reading.force.abs().with_commas()} {sense_of(reading)}"
+  }
+
+  "{name_of(reading.member)} {bar.length} m {bar.gauge.name} | {force}"
+    + " | {reading.limit().with_commas()} | {reading.percent().with_commas()}%"
+}
+
+test "towers and the wires are drawn exactly where they're in the way" {
+  tab = open_on(jobs[6], [])
+  expect tab.attribute(css(".tower .obstacle"), "transform") == "translate(480 -320)"
+  expect tab.attribute(css(".tower .wall"), "width") == "200"
+  expect tab.attribute(css(".tower .wall"), "height") == "320"
+
+  // The wires' zone starts above the lot, and comes down 3.5 m into it.
+  expect tab.attribute(css(".obstacle:has(.keep-out)"), "transform") == "translate(120 -600)"
+  expect ["y", "width", "height"].map(name => tab.attribute(css(".keep-out"), name) else "")
+    == ["-22", "200", "162"]
+}
