@@ -1,5 +1,5 @@
 import test_tabs { css, open_blank_tab, open_tab, wait }
-import ./playing { follow_hints, hold, member_count, pin, pin_mast, prompt }
+import ./playing { follow_hints, hold, member_count, pin, pin_jib, pin_mast, prompt }
 
 with test_tabs
 
@@ -36,12 +36,14 @@ test "a pair swings up into a new joint, and its bars leave the heap" {
 test "each bar is drawn from its pin to its joint, at its own length" {
   tab = open_tab("/")
   pin_mast(tab)
+  pin_jib(tab)
   expect tab.attribute(css("[data-name=AC] > g"), "transform") == "translate(240 -20)"
   expect tab.attribute(css("[data-name=AC] .paint"), "d") == "M0 0H280"
   expect tab.attribute(css("[data-name=BC] .paint"), "d") == "M0 0H200"
 
-  // These are the angles whose cosines are 5/7 and 1/5.
-  for (name, angle) in [("AC", "-44.415deg"), ("BC", "-78.463deg")] {
+  // The mast's angles have the cosines 5/7 and 1/5, and the jib's point at (14.667, 6.998).
+  angles = [("AC", "-44.415deg"), ("BC", "-78.463deg"), ("BD", "-54.316deg"), ("CD", "-23.563deg")]
+  for (name, angle) in angles {
     style = tab.attribute(css("[data-name={name}] .turning"), "style") else ""
     expect style.contains(angle)
   }

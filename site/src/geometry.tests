@@ -1,3 +1,5 @@
+import random
+
 const shed = Area { left: 2.0, right: 5.0, bottom: 0.0, top: 3.0 }
 
 fn at(x: Int, y: Int) -> Point { Point { x: F64(x), y: F64(y) } }
@@ -26,4 +28,25 @@ test "a line crosses just when a walk along it steps inside" (
   })
 
   expect shed.is_crossed(at(ax, ay), at(bx, by)) == is_ever_inside
+}
+
+// The proof only says that no crossing is missed. This also finds a clear line that's refused.
+test "anywhere on the lot, a line crosses an area just when a walk along it steps inside" (
+  seed: u16,
+) {
+  var rng = random.new(Int(seed))
+  for _ in 0..20 {
+    (left, bottom) = (rng.below(20), rng.below(12))
+    (right, top) = (left + 1 + rng.below(5), bottom + 1 + rng.below(15 - bottom))
+    (ax, ay, bx, by) = (rng.below(25), rng.below(16), rng.below(25), rng.below(16))
+
+    // Between whole meters, a line that's inside at all is inside for 1/360 of its length or more.
+    is_ever_inside = List.filled_by(401, i => i).any(i => {
+      (x, y) = (400 * ax + (bx - ax) * i, 400 * ay + (by - ay) * i)
+      400 * left < x < 400 * right and 400 * bottom < y < 400 * top
+    })
+
+    area = Area { left: F64(left), right: F64(right), bottom: F64(bottom), top: F64(top) }
+    expect area.is_crossed(at(ax, ay), at(bx, by)) == is_ever_inside
+  }
 }

@@ -1,3 +1,4 @@
+import codec
 import test_tabs { BrowserTab, css, open_tab, wait }
 import ./playing { follow_hints, pin, pin_jib, pin_mast, pin_weak_crane, prompt }
 
@@ -165,6 +166,22 @@ test "each bar is colored by whether it's pushed or pulled, until the test ends"
   expect tab.count(css(".member.push, .member.pull, .tag")) == 0
 }
 
+// A page test can't see colors, so this reads the style sheet.
+test "pushed bars are painted red, and pulled ones blue" {
+  (pushed, pulled) = (paint_of("push"), paint_of("pull"))
+  expect pushed[0] > 2 * Int(max(pushed[1], pushed[2]))
+  expect pulled[2] > 2 * Int(max(pulled[0], pulled[1]))
+}
+
+const crane_styles: [u8] = embed "crane.css"
+
+// The red, green and blue of the first color in a class's rule.
+fn paint_of(class: Str) -> List<u8> {
+  (_, some(rule)) = crane_styles.cut_bytes(".{class} \{ --paint:") else panic("it has no paint")
+  (_, some(color)) = rule.cut('#') else panic("it has no color")
+  codec.from_hex(color[..6]) else panic("it isn't in hex")
+}
+
 test "a slender strut buckles and is named, and the load stays on the ground" {
   tab = open_tab("/")
   pin_weak_crane(tab)
@@ -175,6 +192,9 @@ test "a slender strut buckles and is named, and the load stays on the ground" {
       + " Its push of 896 kg is 319% of the 281 kg it can take.",
   ]
   expect tab.texts(css(".tag.worst")) == ["BD 319%"]
+
+  // Until the bar gives way, its tag is halfway from B to D.
+  expect tab.attribute(css(".tag.worst"), "transform") == "translate(493.33 -149.96)"
   wait(3s)
   expect (tab.attribute(css("[data-name=BD] .paint"), "d") else "").contains("Q")
   expect tab.attribute(css("[data-name=CD] .paint"), "d") == "M0 0H160"

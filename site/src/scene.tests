@@ -6,6 +6,7 @@ import ./frame { Frame, Member, Move }
 import ./helpers { PairCount, random_crane }
 import ./job { Job }
 import ./load_test { Reading }
+import ./playing { hold, prompt }
 import ./progress { Progress }
 
 with test_tabs
@@ -78,6 +79,12 @@ test "any crane's load test shows its own forces, and names its worst bar" (
     expect tab.count(css(".member.{sense_of(reading)}[data-name={name_of(reading.member)}]")) == 1
   }
 
+  // A bar that fails has its name on its tag, which is drawn last.
+  others = report.readings.filter(reading => report.holds() or reading != report.worst())
+  expect tab.texts(css(".tag:not(.worst)")) == others.map(reading => "{reading.percent()}%")
+  is_trial = Frame.built(job.lot, crane).hook_joint() is none
+  expect tab.texts(css(".trial-weight")) == if is_trial { ["{job.weight} kg"] } else { [] }
+
   (worst, verdict) = (report.worst(), tab.texts(css(".verdict > *")))
   name = name_of(worst.member)
   if report.holds() {
@@ -101,6 +108,24 @@ fn row_for(reading: Reading) -> Text {
 
   "{name_of(reading.member)} {bar.length} m {bar.gauge.name} | {force}"
     + " | {reading.limit().with_commas()} | {reading.percent().with_commas()}%"
+}
+
+// Joint A is 12.777 m from E, and 4.5 m from B.
+test "a gap is shown to the centimeter, whichever way the bars miss" {
+  (first, on_first, second, on_second, reason, gap) = each(
+    ("3 m medium", "A", "4 m slender", "E", "Even end to end, they leave", "5.78"),
+    ("3 m medium", "A", "8 m slender", "B", "The long one overshoots, leaving", "0.50"),
+  )
+
+  tab = open_on(jobs[6], jobs[6].plan[..3])
+  hold(tab, first, on_first)
+  hold(tab, second, on_second)
+  expect prompt(tab) == "These bars can't meet. {reason} a gap of {gap} m."
+  expect tab.texts(css(".gap text")) == ["Gap: {gap} m"]
+}
+
+test "the hook point's ring has a radius of half a meter" {
+  expect open_on(jobs[0], []).attribute(css(".hook-point .ring"), "r") == "20"
 }
 
 test "towers and the wires are drawn exactly where they're in the way" {
