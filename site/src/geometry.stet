@@ -57,10 +57,28 @@ pub spec fn Area.is_avoided(self, a: Point, b: Point) -> Bool {
   every share: F64 { not @is_entered_at(a, b, share) }
 }
 
+// How far to the left of the line from `a` to `b` a point is, times the line's length.
+spec fn turn_to(a: Point, b: Point, x: F64, y: F64) -> F64 {
+  (b.x - a.x) * (y - a.y) - (b.y - a.y) * (x - a.x)
+}
+
+// The line reaches past each edge, and has corners on both sides of it.
+spec fn Area.is_straddled(self, a: Point, b: Point) -> Bool {
+  (low_left, high_left) = (turn_to(a, b, @left, @bottom), turn_to(a, b, @left, @top))
+  (low_right, high_right) = (turn_to(a, b, @right, @bottom), turn_to(a, b, @right, @top))
+  max(a.x, b.x) > @left
+    and min(a.x, b.x) < @right
+    and max(a.y, b.y) > @bottom
+    and min(a.y, b.y) < @top
+    and (low_left > 0.0 or high_left > 0.0 or low_right > 0.0 or high_right > 0.0)
+    and (low_left < 0.0 or high_left < 0.0 or low_right < 0.0 or high_right < 0.0)
+}
+
 // Whether the straight line from `a` to `b` passes through the inside. It may graze an edge.
 pub fn Area.is_crossed(self, a: Point, b: Point) -> Bool {
   spec is_bar = is_nearby(a) and is_nearby(b) and squared_distance(a, b) > 1.0
   claim if is_bar and @is_nearby() and not result { @is_avoided(a, b) }
+  claim if is_bar and @is_nearby() and result { @is_straddled(a, b) }
 
   prove every share: F64 {
     if is_bar and @is_nearby() and @is_entered_at(a, b, share) { @is_straddled(a, b) }

@@ -1,23 +1,6 @@
 // Why testing an area's edges and corners finds every line that passes through it.
 part of geometry
 
-// How far to the left of the line from `a` to `b` a point is, times the line's length.
-spec fn turn_to(a: Point, b: Point, x: F64, y: F64) -> F64 {
-  (b.x - a.x) * (y - a.y) - (b.y - a.y) * (x - a.x)
-}
-
-// The line reaches past each edge, and has corners on both sides of it.
-spec fn Area.is_straddled(self, a: Point, b: Point) -> Bool {
-  (low_left, high_left) = (turn_to(a, b, @left, @bottom), turn_to(a, b, @left, @top))
-  (low_right, high_right) = (turn_to(a, b, @right, @bottom), turn_to(a, b, @right, @top))
-  max(a.x, b.x) > @left
-    and min(a.x, b.x) < @right
-    and max(a.y, b.y) > @bottom
-    and min(a.y, b.y) < @top
-    and (low_left > 0.0 or high_left > 0.0 or low_right > 0.0 or high_right > 0.0)
-    and (low_left < 0.0 or high_left < 0.0 or low_right < 0.0 or high_right < 0.0)
-}
-
 proof fn entering_straddles(area: Area, a: Point, b: Point, share: F64) {
   require is_nearby(a), is_nearby(b), squared_distance(a, b) > 1.0
   require area.is_nearby(), area.is_entered_at(a, b, share)
