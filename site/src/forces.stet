@@ -83,7 +83,6 @@ pub fn forces(frame: Frame, loaded: Size, weight: F64) -> List<F64> {
   loads[loaded] = Point { y: -weight }
   var pulls = List.filled(frame.members.size, 0.0)
   for pair in reverse 0..frame.pair_count() {
-    invariant pulls.size == frame.members.size and loads.size == frame.joints.size
     invariant are_passed_down(frame, pulls, loaded, weight, loads, pair)
     invariant are_balanced_from(frame, pulls, loaded, weight, pair)
 

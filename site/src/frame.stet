@@ -24,6 +24,7 @@ pub data Member { bar: Bar, from: Size, to: Size }
 
 spec fn Member.is_for(self, arm: Arm) -> Bool { @bar == arm.bar and @from == arm.joint }
 
+// This repeats `bounds`, so that a slip there or in `Area.has` can't move the claims too.
 spec fn is_on_lot(point: Point) -> Bool { 0.0 <= point.x <= 24.0 and 0.0 <= point.y <= 15.0 }
 
 pub spec fn is_braced(tip: Point, a: Point, b: Point) -> Bool {

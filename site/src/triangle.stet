@@ -92,6 +92,8 @@ fn proportions(base_squared: F64, a_squared: F64, b_squared: F64, side: Side) ->
 
   along = (a_squared - b_squared + base_squared) / (2.0 * base_squared)
   across_squared = a_squared / base_squared - along * along
+
+  // A triangle that has an area has a height, so the square root below is safe.
   prove (
     4.0 * across_squared * base_squared * base_squared - heron(base_squared, a_squared, b_squared)
   ).abs() <= 1e-4

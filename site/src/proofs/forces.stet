@@ -48,6 +48,7 @@ spec fn heading(frame: Frame, index: Int) -> Point {
   along(frame.joints[frame.members[index].to], frame.joints[frame.members[index].from])
 }
 
+// Settling a pair keeps the first of the loop's two invariants.
 proof fn settling_passes_down(
   frame: Frame,
   before: [F64],
@@ -81,10 +82,10 @@ proof fn settling_passes_down(
     identical(loads[joint], net_force(frame, after, loaded, weight, joint, 2 * pair))
   } by {
     ignores_earlier_bars(frame, before, after, loaded, weight, joint, 2 * pair + 2)
-    unfold net_force(frame, after, loaded, weight, joint, 2 * pair) 2
   }
 }
 
+// It also puts its own joint at rest, and disturbs no newer one.
 proof fn settling_balances(
   frame: Frame,
   before: [F64],
@@ -184,6 +185,7 @@ proof fn has_few_bars(frame: Frame) {
   )
 }
 
+// Rounding can only be followed for a load that has a bound.
 proof fn net_is_bounded(
   frame: Frame,
   pulls: [F64],
@@ -218,9 +220,7 @@ proof fn is_unit(frame: Frame, index: Int) {
 
   (newer, older) = (frame.joints[member.to], frame.joints[member.from])
   prove is_nearby(newer), is_nearby(older)
-  prove 1.0 <= F64(member.bar.length * member.bar.length) <= 144.0
   prove 0.999 <= pythagoras(older, newer) <= 144.001
-  prove (pythagoras(older, newer) - pythagoras(newer, older)).abs() <= 1e-9
   along_is_unit(newer, older)
 }
 
@@ -231,22 +231,16 @@ spec fn is_bar(a: Point, b: Point) -> Bool {
 proof fn along_is_unit(a: Point, b: Point) {
   require is_bar(a, b)
   claim along(a, b).x.abs() <= 1.01 and along(a, b).y.abs() <= 1.01
-
-  step = along(a, b)
-  prove (step.x * step.x + step.y * step.y - 1.0).abs() <= 1e-6
 }
 
+// The divisor in `balance` is twice the triangle's area over its two bars' lengths, so it's at
+// least 0.05 / 145.
 proof fn braced_bars_spread(tip: Point, a: Point, b: Point) {
   require is_bar(tip, a), is_bar(tip, b), is_braced(tip, a, b)
   claim cross(along(tip, a), along(tip, b)).abs() >= 3e-4
-
-  turn = (b.x - a.x) * (tip.y - a.y) - (b.y - a.y) * (tip.x - a.x)
-  lengths = pythagoras(tip, a).sqrt() * pythagoras(tip, b).sqrt()
-  spread = cross(along(tip, a), along(tip, b))
-  prove 0.9 <= lengths <= 146.0
-  prove (spread * lengths - turn).abs() <= 1e-6
 }
 
+// Cramer's rule still solves a joint's two equations after rounding.
 proof fn balance_cancels(load: Point, first: Point, second: Point) {
   require load.x.abs() <= 1e14, load.y.abs() <= 1e14
   require first.x.abs() <= 1.01,
@@ -268,6 +262,7 @@ proof fn balance_cancels(load: Point, first: Point, second: Point) {
   small_beside_load(load, net, pulls.0, pulls.1)
 }
 
+// What's small beside the load is also small beside the pulls that carry it.
 proof fn small_beside_load(load: Point, net: Point, first_pull: F64, second_pull: F64) {
   require load.x.abs() <= 1e14, load.y.abs() <= 1e14
   require first_pull.abs() <= 1e20, second_pull.abs() <= 1e20
@@ -276,14 +271,6 @@ proof fn small_beside_load(load: Point, net: Point, first_pull: F64, second_pull
   require load.x.abs() <= 2.0 * (net.x.abs() + first_pull.abs() + second_pull.abs()) + 1e-3
   require load.y.abs() <= 2.0 * (net.y.abs() + first_pull.abs() + second_pull.abs()) + 1e-3
   claim cancels(net, first_pull, second_pull)
-
-  prove net.x.abs() <= 1e6, net.y.abs() <= 1e6
-
-  pulls = first_pull.abs() + second_pull.abs()
-  prove load.x.abs() + load.y.abs() <= 5.0 * pulls + 1.0
-  prove net.x.abs() <= 6e-10 * pulls + 5e-10
-  prove net.y.abs() <= 6e-10 * pulls + 5e-10
-  prove 6e-10 * pulls + 5e-10 <= 1e-9 * (1.0 + first_pull.abs() + second_pull.abs())
 }
 
 // Along each axis, a load is no more than the two pulls and what they leave over.
@@ -299,7 +286,4 @@ proof fn load_is_carried(
   require first_pull.abs() <= 1e20, second_pull.abs() <= 1e20
   require identical(net, load + second * second_pull + first * first_pull)
   claim load.abs() <= 2.0 * (net.abs() + first_pull.abs() + second_pull.abs()) + 1e-3
-
-  prove (first * first_pull).abs() <= 1.1 * first_pull.abs() + 1e-6
-  prove (second * second_pull).abs() <= 1.1 * second_pull.abs() + 1e-6
 }

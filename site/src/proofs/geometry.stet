@@ -24,12 +24,6 @@ proof fn entering_straddles(area: Area, a: Point, b: Point, share: F64) {
 proof fn stays_between(from: F64, to: F64, share: F64) {
   require from.abs() <= 100.0, to.abs() <= 100.0, 0.0 <= share <= 1.0
   claim min(from, to) - 1e-9 <= from + (to - from) * share <= max(from, to) + 1e-9
-
-  if from <= to {
-    prove from - 1e-9 <= from + (to - from) * share <= to + 1e-9
-  } else {
-    prove to - 1e-9 <= from + (to - from) * share <= from + 1e-9
-  }
 }
 
 // A corner's side can be judged from any point on the line, and so from the one that's inside.

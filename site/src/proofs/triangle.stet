@@ -21,6 +21,8 @@ proof fn slack_gives_area(base_squared: F64, first: Length, second: Length) {
   prove base_squared <= 600.0
   prove (F64(first * first) - a * a).abs() <= 1e-12
   prove (F64(second * second) - b * b).abs() <= 1e-12
+
+  // Heron's formula has four factors. These two are the slacks, and they can't both be small.
   spec outer = a + b - span
   spec inner = span - (a - b).abs()
   prove outer >= 0.0089, inner >= 0.0089, outer + inner >= 1.99
