@@ -1,6 +1,6 @@
 // The frame, which grows by one pair of bars and one joint at a time.
 import ./bars { Bar }
-import ./geometry { Point, distance, pythagoras }
+import ./geometry { Point, apart_both_ways, distance, pythagoras }
 import ./lot { Lot, Obstacle, are_apart, bounds }
 import ./triangle { Misfit, Side, apex, misfit, spans, stands_out }
 
@@ -169,7 +169,7 @@ pub fn Frame.meeting_point(self, move: Move) -> Point {
   a = @joints.get(first.joint) else fail Refusal.no_such_joint
   b = @joints.get(second.joint) else fail Refusal.no_such_joint
   if first.joint == second.joint { fail Refusal.same_joint }
-  prove (pythagoras(a, b) - pythagoras(b, a)).abs() <= 1e-9
+  proof apart_both_ways(a, b)
   apex(a, first.bar.length, b, second.bar.length, move.side) catch reason {
     fail Refusal.misfit(reason)
   }

@@ -55,3 +55,9 @@ proof fn product_sign(step: F64, offset: F64) {
   claim if points_along(offset, step) { step * offset >= least }
   claim if points_along(-offset, step) { step * offset <= -least }
 }
+
+// The frame measures from the older joint, and a pair may start from either.
+pub proof fn apart_both_ways(a: Point, b: Point) {
+  require is_nearby(a), is_nearby(b), pythagoras(a, b) > 1.0 or pythagoras(b, a) > 1.0
+  claim squared_distance(a, b) >= 0.999
+}
