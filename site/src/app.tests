@@ -133,6 +133,16 @@ test "the pair in hand can be put down" {
   expect tab.texts(css(".heap h3"))[0].starts_with("The heap 4 bars left")
 }
 
+test "after one of two bars is let go, the other goes on the joint that's picked for it" {
+  tab = open_tab("/")
+  for bar in ["4 m medium", "7 m medium", "4 m medium"] { tab.click("{bar} bar") }
+  expect prompt(tab) == "Pick a joint to pin the 7 m medium bar to."
+  tab.click("Joint A")
+  hold(tab, "5 m medium", "B")
+  tab.click("Swing up")
+  expect tab.attribute(css("[data-name=AC] .paint"), "d") == "M0 0H280"
+}
+
 test "on a phone, a pair is pinned by taps, and the largest job's results fit" {
   set_time_limit(60s)
   tab = open_blank_tab()
