@@ -23,6 +23,27 @@ test "the prompt asks for whatever is missing" {
     == "Pick a joint to pin the 6 m stout bar to."
 }
 
+test "whatever is in hand, what the prompt asks for is joined to what it names" {
+  var draft = Draft {
+    first: Slot { bar: each(none, some(stout(4))), joint: each(none, some(Size(0))) },
+    second: Slot { bar: each(none, some(stout(5))), joint: each(none, some(Size(1))) },
+  }
+
+  (asked, before) = (prompt(draft), copy draft)
+  wants_joint = asked.starts_with("Pick a joint")
+  if not wants_joint and not asked.starts_with("Pick a bar to pin") { return }
+  draft.choose(if wants_joint { :joint(2) } else { :bar(stout(6)) })
+
+  made = [draft.first, draft.second].filter(slot => slot != before.first and slot != before.second)
+  expect made.size == 1
+  arm = made[0].arm() else panic("the choice was joined to nothing")
+  if wants_joint {
+    expect asked == "Pick a joint to pin the {bar_name(arm.bar)} bar to."
+  } else {
+    expect asked == "Pick a bar to pin to joint {joint_name(arm.joint)}."
+  }
+}
+
 test "a swing that has no room says what's in its way" {
   expect refusal(:blocked(house(1.0, 2.0, 3.0))) == "Hits a building"
   expect refusal(:blocked(tower(1.0, 2.0, 6.0))) == "Hits a building"
