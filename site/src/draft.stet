@@ -37,17 +37,21 @@ pub fn Draft.has(self, choice: Choice) -> Bool {
 // Choosing a thing again lets go of it. Once both places are full, a new choice replaces the
 // second, so that it's quick to try one bar after another.
 pub fn Draft.choose(edit self, choice: Choice) {
+  // A bar or a joint that's been left alone in the second place is the next to get its partner.
+  is_second_next = @first == Slot {} and @second != Slot {}
   match choice {
-    :bar(bar) => toggle(edit @first.bar, edit @second.bar, bar)
-    :joint(joint) => toggle(edit @first.joint, edit @second.joint, joint)
+    :bar(bar) => toggle(edit @first.bar, edit @second.bar, bar, is_second_next)
+    :joint(joint) => toggle(edit @first.joint, edit @second.joint, joint, is_second_next)
   }
 }
 
-fn toggle<T: Equal + Copy>(edit first: T?, edit second: T?, take chosen: T) {
+fn toggle<T: Equal + Copy>(edit first: T?, edit second: T?, take chosen: T, is_second_next: Bool) {
   if first == chosen {
     first = none
   } else if second == chosen {
     second = none
+  } else if second is none and is_second_next {
+    second = chosen
   } else if first is none {
     first = chosen
   } else {
