@@ -1,7 +1,7 @@
 import ./bars { medium, slender, stout }
 import ./catalog { jobs }
 import ./frame { pair }
-import ./helpers { Attempt, PairCount, random_crane }
+import ./helpers { Attempt, PairCount, random_crane, swapped }
 import ./odd_jobs
 
 const shed = jobs[0]
@@ -84,13 +84,5 @@ test "the foreman's crane works whichever bar of each pair is picked first" {
 
       expect hint(job, moves) == :test_it
     }
-  }
-}
-
-fn swapped(move: Move) -> Move {
-  Move {
-    first: move.second,
-    second: move.first,
-    side: if move.side == :left { :right } else { :left },
   }
 }

@@ -1,6 +1,7 @@
 import ./bars { medium, slender, stout }
+import ./catalog { jobs }
 import ./geometry { distance }
-import ./helpers { Attempt, jib, mast, shed, test_lot }
+import ./helpers { Attempt, jib, mast, shed, swapped, test_lot }
 
 test "each pair adds a joint, until one reaches the hook point" {
   var frame = Frame(test_lot())
@@ -56,4 +57,35 @@ test "a joint has to be within half a meter of the hook point" {
     frame = Frame.built(Lot { ..test_lot(), hook: Point { x: 14.0, y } }, [mast, jib])
     expect (frame.hook_joint() == 3) == reaches
   }
+}
+
+// Whole-number bars often land exactly on a limit, where rounding could fall to either side.
+fn expect_room(lot: Lot, base: Move, move: Move) {
+  frame = Frame.built(lot, [base])
+  expect frame.check(move) succeeds
+  expect frame.check(swapped(move)) succeeds
+}
+
+test "a joint can be exactly at the edge of the lot" {
+  // It's level with A, and 4 m to its left.
+  base = pair(medium(7), 0, slender(7), 1, :left)
+  expect_room(jobs[1].lot, base, pair(medium(4), 0, stout(9), 2, :left))
+}
+
+test "a joint can be exactly against a wall" {
+  // It's 2 m to the left of A, as the house is.
+  base = pair(stout(7), 0, slender(7), 1, :left)
+  expect_room(jobs[5].lot, base, pair(medium(3), 0, stout(6), 2, :left))
+}
+
+test "all joints that are exactly a meter from another are judged alike" {
+  // Both of these put D a meter from A.
+  lot = jobs[1].lot
+  one = Frame.built(lot, [
+    pair(medium(4), 0, medium(6), 1, :left), pair(medium(5), 1, slender(4), 2, :left),
+  ])
+  other = Frame.built(lot, [
+    pair(medium(5), 0, medium(6), 1, :left), pair(medium(4), 1, slender(4), 2, :left),
+  ])
+  expect one.pair_count() == other.pair_count()
 }

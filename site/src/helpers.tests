@@ -24,6 +24,15 @@ pub fn test_lot() -> Lot {
 pub const mast = pair(medium(5), 0, medium(3), 1, :left)
 pub const jib = pair(medium(4), 2, stout(5), 1, :left)
 
+// The same pair, with its other bar picked first.
+pub fn swapped(move: Move) -> Move {
+  Move {
+    first: move.second,
+    second: move.first,
+    side: if move.side == :left { :right } else { :left },
+  }
+}
+
 type Choice = Int where 0 <= it < 18
 pub data Attempt { first: Choice, on_first: Choice, second: Choice, on_second: Choice, side: Side }
 
