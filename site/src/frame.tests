@@ -1,7 +1,7 @@
 import ./bars { medium, slender, stout }
 import ./catalog { jobs }
-import ./geometry { distance }
-import ./helpers { Attempt, jib, mast, shed, swapped, test_lot }
+import ./geometry { Area, distance }
+import ./helpers { Attempt, jib, mast, random_crane, shed, swapped, test_lot }
 
 test "each pair adds a joint, until one reaches the hook point" {
   var frame = Frame(test_lot())
@@ -88,4 +88,63 @@ test "all joints that are exactly a meter from another are judged alike" {
     pair(medium(5), 0, medium(6), 1, :left), pair(medium(4), 1, slender(4), 2, :left),
   ])
   expect one.pair_count() == other.pair_count()
+}
+
+// The lot as it's seen from across the street, where every joint is rounded differently.
+fn mirrored(lot: Lot) -> Lot {
+  Lot {
+    anchors: (across(lot.anchors.0), across(lot.anchors.1)),
+    obstacles: lot.obstacles.map(obstacle => {
+      area = obstacle.area
+      Obstacle {
+        ..obstacle,
+        area: Area { ..area, left: 24.0 - area.right, right: 24.0 - area.left },
+      }
+    }),
+    hook: across(lot.hook),
+    heap: lot.heap,
+  }
+}
+
+fn across(point: Point) -> Point { Point { ..point, x: 24.0 - point.x } }
+
+fn flipped(move: Move) -> Move { Move { ..move, side: swapped(move).side } }
+
+type Fate = refused | pinned | at_hook
+
+fn fate(frame: Frame, move: Move) -> Fate {
+  tip = frame.check(move) catch _ { return :refused }
+  if frame.lot.is_at_hook(tip) { :at_hook } else { :pinned }
+}
+
+// A bar's gauge makes no difference to where it goes, so there's one pair for each two lengths.
+fn pairs_on_newest(frame: Frame) -> List<Move> {
+  var pairs = Map<(Int, Int, Size, Side), Move>()
+  (spare, newest) = (frame.spare_bars(), frame.joints.size - 1)
+  for first in spare {
+    for second in spare.filter(bar => bar != first) {
+      for joint in 0..newest {
+        for side in Side.all {
+          pairs[(first.length, second.length, joint, side)] =
+            pair(first, joint, second, newest, side)
+        }
+      }
+    }
+  }
+
+  pairs.values()
+}
+
+test "a pair's fate is the same whichever bar is picked first, and in a mirror" (seed: u16) {
+  set_time_limit(120s)
+  for job in jobs {
+    crane = random_crane(job.lot, seed, 1 + Int(seed) % 3)
+    frame = Frame.built(job.lot, crane)
+    reflection = Frame.built(mirrored(job.lot), crane.map(flipped))
+    expect reflection.pair_count() == crane.size
+    for move in pairs_on_newest(frame) {
+      expect fate(frame, swapped(move)) == fate(frame, move)
+      expect fate(reflection, flipped(move)) == fate(frame, move)
+    }
+  }
 }
