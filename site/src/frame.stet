@@ -1,6 +1,6 @@
 // The frame, which grows by one pair of bars and one joint at a time.
 import ./bars { Bar }
-import ./geometry { Point, apart_both_ways, distance, pythagoras }
+import ./geometry { Point, apart_both_ways, distance, leeway, pythagoras }
 import ./lot { Lot, Obstacle, are_apart, bounds }
 import ./triangle { Misfit, Side, apex, misfit, spans, stands_out }
 
@@ -24,8 +24,12 @@ pub data Member { bar: Bar, from: Size, to: Size }
 
 spec fn Member.is_for(self, arm: Arm) -> Bool { @bar == arm.bar and @from == arm.joint }
 
-// This repeats `bounds`, so that a slip there or in `Area.has` can't move the claims too.
-spec fn is_on_lot(point: Point) -> Bool { 0.0 <= point.x <= 24.0 and 0.0 <= point.y <= 15.0 }
+// These repeat the lot's limits and their leeway, so that a slip there can't move the claims too.
+spec fn is_on_lot(point: Point) -> Bool {
+  -1e-7 <= point.x <= 24.0 + 1e-7 and -1e-7 <= point.y <= 15.0 + 1e-7
+}
+
+spec fn are_a_meter_apart(a: Point, b: Point) -> Bool { pythagoras(a, b) >= 1.0 - 1e-7 }
 
 pub spec fn is_braced(tip: Point, a: Point, b: Point) -> Bool {
   stands_out(tip, :left, a, b) or stands_out(tip, :right, a, b)
@@ -51,7 +55,7 @@ pub type Frame {
   // Joints stay on the lot, and apart from each other.
   claim every joint in @joints { is_on_lot(joint) }
   claim every later in 0..@joints.size {
-    every earlier in 0..later { pythagoras(@joints[earlier], @joints[later]) > 1.0 }
+    every earlier in 0..later { are_a_meter_apart(@joints[earlier], @joints[later]) }
   }
   // Every other joint is held by two bars from two different, older joints.
   claim @members.size == 2 * (@joints.size - 2)
@@ -149,7 +153,7 @@ pub spec fn Frame.misfit_of(self, move: Move) -> Misfit? {
 pub spec fn Frame.allows(self, move: Move) -> Bool {
   @meeting_point(move) returns tip
     and is_on_lot(tip)
-    and (every joint in @joints { pythagoras(joint, tip) > 1.0 })
+    and (every joint in @joints { are_a_meter_apart(joint, tip) })
     and @lot.obstacle_between(@joints[move.first.joint], tip) is none
     and @lot.obstacle_between(@joints[move.second.joint], tip) is none
 }
@@ -181,7 +185,7 @@ pub fn Frame.check(self, move: Move) -> Point {
   claim if succeeds { identical(result, @meeting_point(move)) }
 
   tip = @meeting_point(move)
-  if tip.y < bounds.bottom { fail Refusal.underground }
+  if tip.y < bounds.bottom - leeway { fail Refusal.underground }
   if not bounds.has(tip) { fail Refusal.out_of_bounds }
   @check_clear(move.first, tip)
   @check_clear(move.second, tip)

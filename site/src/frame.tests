@@ -47,7 +47,7 @@ test "whatever is tried, the joints stay apart and no bar goes missing" (attempt
   for attempt in attempts {
     frame.pin(attempt.on(frame)) catch _ { continue }
     tip = frame.joints[frame.joints.size - 1]
-    expect frame.joints.count(joint => distance(joint, tip) < 1.0) == 1
+    expect frame.joints.count(joint => distance(joint, tip) < 1.0 - 1e-7) == 1
     expect frame.spare_bars().size + frame.members.size == 18
   }
 }
@@ -78,16 +78,14 @@ test "a joint can be exactly against a wall" {
   expect_room(jobs[5].lot, base, pair(medium(3), 0, stout(6), 2, :left))
 }
 
-test "all joints that are exactly a meter from another are judged alike" {
+test "a joint can be exactly a meter from another" {
   // Both of these put D a meter from A.
-  lot = jobs[1].lot
-  one = Frame.built(lot, [
-    pair(medium(4), 0, medium(6), 1, :left), pair(medium(5), 1, slender(4), 2, :left),
-  ])
-  other = Frame.built(lot, [
-    pair(medium(5), 0, medium(6), 1, :left), pair(medium(4), 1, slender(4), 2, :left),
-  ])
-  expect one.pair_count() == other.pair_count()
+  (first, second) = each((medium(4), medium(5)), (medium(5), medium(4)))
+  expect_room(
+    jobs[1].lot,
+    pair(first, 0, medium(6), 1, :left),
+    pair(second, 1, slender(4), 2, :left),
+  )
 }
 
 // The lot as it's seen from across the street, where every joint is rounded differently.

@@ -6,6 +6,10 @@ pub Point is vector
 
 pub data Area { left: F64, right: F64, bottom: F64, top: F64 }
 
+// Whole-number bars often land exactly on a limit, and rounding can leave them to either side of
+// it. So every limit gives way by this much.
+pub const leeway = 1e-7
+
 pub fn squared_distance(a: Point, b: Point) -> F64 {
   (b.x - a.x) * (b.x - a.x) + (b.y - a.y) * (b.y - a.y)
 }
@@ -32,8 +36,9 @@ pub fn midpoint(a: Point, b: Point) -> Point { (a + b) / 2.0 }
 // This is positive if `b` points to the left of `a`, and zero if they're in line.
 pub fn cross(a: Point, b: Point) -> F64 { a.x * b.y - a.y * b.x }
 
+// A point on an edge counts.
 pub fn Area.has(self, point: Point) -> Bool {
-  @left <= point.x <= @right and @bottom <= point.y <= @top
+  @left - leeway <= point.x <= @right + leeway and @bottom - leeway <= point.y <= @top + leeway
 }
 
 // Rounding can only be bounded for points that aren't far away.
@@ -62,21 +67,23 @@ spec fn turn_to(a: Point, b: Point, x: F64, y: F64) -> F64 {
   (b.x - a.x) * (y - a.y) - (b.y - a.y) * (x - a.x)
 }
 
-// The line reaches past each edge, and has corners on both sides of it.
+// The line reaches past each edge, and has corners on both sides of it. The edges are taken a tenth
+// of a micrometer in, so a line that only touches one doesn't count.
 spec fn Area.is_straddled(self, a: Point, b: Point) -> Bool {
-  (low_left, high_left) = (turn_to(a, b, @left, @bottom), turn_to(a, b, @left, @top))
-  (low_right, high_right) = (turn_to(a, b, @right, @bottom), turn_to(a, b, @right, @top))
-  max(a.x, b.x) > @left
-    and min(a.x, b.x) < @right
-    and max(a.y, b.y) > @bottom
-    and min(a.y, b.y) < @top
+  (left, right, bottom, top) = (@left + 1e-7, @right - 1e-7, @bottom + 1e-7, @top - 1e-7)
+  (low_left, high_left) = (turn_to(a, b, left, bottom), turn_to(a, b, left, top))
+  (low_right, high_right) = (turn_to(a, b, right, bottom), turn_to(a, b, right, top))
+  max(a.x, b.x) > left
+    and min(a.x, b.x) < right
+    and max(a.y, b.y) > bottom
+    and min(a.y, b.y) < top
     and (low_left > 0.0 or high_left > 0.0 or low_right > 0.0 or high_right > 0.0)
     and (low_left < 0.0 or high_left < 0.0 or low_right < 0.0 or high_right < 0.0)
 }
 
 // Whether the straight line from `a` to `b` passes through the inside. It may graze an edge.
 pub fn Area.is_crossed(self, a: Point, b: Point) -> Bool {
-  spec is_bar = is_nearby(a) and is_nearby(b) and squared_distance(a, b) > 1.0
+  spec is_bar = is_nearby(a) and is_nearby(b) and squared_distance(a, b) >= 0.999
   claim if is_bar and @is_nearby() and not result { @is_avoided(a, b) }
   claim if is_bar and @is_nearby() and result { @is_straddled(a, b) }
 
@@ -86,12 +93,13 @@ pub fn Area.is_crossed(self, a: Point, b: Point) -> Bool {
     entering_straddles(self, a, b, share)
   }
 
-  if max(a.x, b.x) <= @left or min(a.x, b.x) >= @right { return false }
-  if max(a.y, b.y) <= @bottom or min(a.y, b.y) >= @top { return false }
+  (left, right, bottom, top) = (@left + leeway, @right - leeway, @bottom + leeway, @top - leeway)
+  if max(a.x, b.x) <= left or min(a.x, b.x) >= right { return false }
+  if max(a.y, b.y) <= bottom or min(a.y, b.y) >= top { return false }
   if a == b { return true }
 
   // The line misses if all four corners are on one side of it.
-  turns = [(@left, @bottom), (@left, @top), (@right, @bottom), (@right, @top)].map(
+  turns = [(left, bottom), (left, top), (right, bottom), (right, top)].map(
     ((x, y)) => cross(b - a, Point { x, y } - a)
   )
   turns.any(turn => turn > 0.0) and turns.any(turn => turn < 0.0)

@@ -44,7 +44,7 @@ view Rules() {
   </p>
   <p>
     "Bars can't be cut, and each can be used once. They may cross each other, but not a building or"
-    " the wires. Joints need more than a meter between them. Finish within par to earn a star."
+    " the wires. Joints need at least a meter between them. Finish within par to earn a star."
   </p>
   <h3>"The load test"</h3>
   <p>

@@ -1,6 +1,6 @@
 // The place where a crane is built, with all that was delivered there.
 import ./bars { Bar }
-import ./geometry { Area, Point, distance, is_nearby, pythagoras, squared_distance }
+import ./geometry { Area, Point, distance, is_nearby, leeway, pythagoras, squared_distance }
 
 // Every joint has to be in here. Its bottom is the street.
 pub const bounds = Area { left: 0.0, right: 24.0, bottom: 0.0, top: 15.0 }
@@ -30,8 +30,8 @@ pub data Lot { anchors: (Point, Point), obstacles: List<Obstacle>, hook: Point, 
     and are_apart(anchors.0, anchors.1)
     and is_nearby(hook)
 
-// Joints need a meter between them, so only one can ever be at the hook point.
-pub fn are_apart(a: Point, b: Point) -> Bool { squared_distance(a, b) > 1.0 }
+// Joints need at least a meter between them.
+pub fn are_apart(a: Point, b: Point) -> Bool { squared_distance(a, b) >= 1.0 - leeway }
 
 pub fn Lot.is_at_hook(self, point: Point) -> Bool {
   // That's half a meter, give or take a micrometer.
@@ -39,7 +39,7 @@ pub fn Lot.is_at_hook(self, point: Point) -> Bool {
     if result { pythagoras(point, @hook) <= 0.250001 } else { pythagoras(point, @hook) >= 0.249999 }
   }
 
-  distance(point, @hook) <= hook_radius
+  distance(point, @hook) <= hook_radius + leeway
 }
 
 // No point of a bar from `a` to `b` is inside any obstacle.

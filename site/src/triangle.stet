@@ -1,5 +1,5 @@
 // Where two bars meet when each swings on its own pin.
-import ./geometry { Point, distance, is_nearby, pythagoras, squared_distance }
+import ./geometry { Point, distance, is_nearby, leeway, pythagoras, squared_distance }
 
 part proofs/triangle
 
@@ -57,13 +57,13 @@ pub fn misfit(span: F64, first: Length, second: Length) -> Misfit? {
   overshoot = F64((first - second).abs()) - span
   if shortfall > rounding { return Misfit.too_short(shortfall) }
   if overshoot > rounding { return Misfit.too_uneven(overshoot) }
-  if max(shortfall, overshoot) > -least_slack { return Misfit.flat }
+  if max(shortfall, overshoot) > leeway - least_slack { return Misfit.flat }
   none
 }
 
 // Where a bar on the pin `a` meets one on the pin `b`.
 pub fn apex(a: Point, on_a: Length, b: Point, on_b: Length, side: Side) -> Point {
-  // Joints are over a meter apart, and this leaves room for rounding.
+  // Joints are at least a meter apart, and this leaves room for rounding.
   require is_nearby(a), is_nearby(b), squared_distance(a, b) >= 0.999
   claim if succeeds { spans(on_a, a, result) and spans(on_b, b, result) }
   claim if succeeds { stands_out(result, side, a, b) }

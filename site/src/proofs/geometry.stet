@@ -2,7 +2,7 @@
 part of geometry
 
 proof fn entering_straddles(area: Area, a: Point, b: Point, share: F64) {
-  require is_nearby(a), is_nearby(b), squared_distance(a, b) > 1.0
+  require is_nearby(a), is_nearby(b), squared_distance(a, b) >= 0.999
   require area.is_nearby(), area.is_entered_at(a, b, share)
   claim area.is_straddled(a, b)
 
@@ -10,15 +10,19 @@ proof fn entering_straddles(area: Area, a: Point, b: Point, share: F64) {
   stays_between(a.y, b.y, share)
   spec x = a.x + (b.x - a.x) * share
   spec y = a.y + (b.y - a.y) * share
-  prove area.left + 9e-7 <= x <= area.right - 9e-7, area.bottom + 9e-7 <= y <= area.top - 9e-7
-  prove max(a.x, b.x) > area.left, min(a.x, b.x) < area.right
-  prove max(a.y, b.y) > area.bottom, min(a.y, b.y) < area.top
-  prove area.left - x <= -5e-7, area.right - x >= 5e-7
-  prove area.bottom - y <= -5e-7, area.top - y >= 5e-7
-  corner_turns(a, b, share, area.left, area.bottom)
-  corner_turns(a, b, share, area.left, area.top)
-  corner_turns(a, b, share, area.right, area.bottom)
-  corner_turns(a, b, share, area.right, area.top)
+  spec left = area.left + 1e-7
+  spec right = area.right - 1e-7
+  spec bottom = area.bottom + 1e-7
+  spec top = area.top - 1e-7
+  prove left + 8e-7 <= x <= right - 8e-7, bottom + 8e-7 <= y <= top - 8e-7
+  prove max(a.x, b.x) > left, min(a.x, b.x) < right
+  prove max(a.y, b.y) > bottom, min(a.y, b.y) < top
+  prove left - x <= -5e-7, right - x >= 5e-7
+  prove bottom - y <= -5e-7, top - y >= 5e-7
+  corner_turns(a, b, share, left, bottom)
+  corner_turns(a, b, share, left, top)
+  corner_turns(a, b, share, right, bottom)
+  corner_turns(a, b, share, right, top)
 }
 
 proof fn stays_between(from: F64, to: F64, share: F64) {
@@ -28,7 +32,7 @@ proof fn stays_between(from: F64, to: F64, share: F64) {
 
 // A corner's side can be judged from any point on the line, and so from the one that's inside.
 proof fn corner_turns(a: Point, b: Point, share: F64, x: F64, y: F64) {
-  require is_nearby(a), is_nearby(b), squared_distance(a, b) > 1.0
+  require is_nearby(a), is_nearby(b), squared_distance(a, b) >= 0.999
   require 0.0 <= share <= 1.0, x.abs() <= 100.0, y.abs() <= 100.0
 
   spec dx = b.x - a.x
@@ -58,6 +62,6 @@ proof fn product_sign(step: F64, offset: F64) {
 
 // The frame measures from the older joint, and a pair may start from either.
 pub proof fn apart_both_ways(a: Point, b: Point) {
-  require is_nearby(a), is_nearby(b), pythagoras(a, b) > 1.0 or pythagoras(b, a) > 1.0
+  require is_nearby(a), is_nearby(b), pythagoras(a, b) >= 0.9999 or pythagoras(b, a) >= 0.9999
   claim squared_distance(a, b) >= 0.999
 }
