@@ -1,8 +1,9 @@
 // These open the page on generated cranes, and compare what it shows with what the rules say.
 import json
 import test_tabs { BrowserTab, css, open_blank_tab }
+import ./bars { medium, slender, stout }
 import ./catalog { jobs }
-import ./frame { Frame, Member, Move }
+import ./frame { Frame, Member, Move, pair }
 import ./helpers { PairCount, random_crane }
 import ./job { Job }
 import ./load_test { Reading }
@@ -108,6 +109,20 @@ fn row_for(reading: Reading) -> Text {
 
   "{name_of(reading.member)} {bar.length} m {bar.gauge.name} | {force}"
     + " | {reading.limit().with_commas()} | {reading.percent().with_commas()}%"
+}
+
+// BC takes 1,398 kg of 1,224, which is 114.2%, and DE takes 827 of 720, which is 114.9%.
+test "the named bar heads the table, though an older one shows the same percentage" {
+  crane = [
+    pair(medium(7), 1, slender(4), 0, :right),
+    pair(stout(6), 2, medium(4), 0, :left),
+    pair(slender(5), 3, stout(8), 0, :right),
+  ]
+
+  tab = open_on(jobs[2], crane)
+  tab.click("Load test")
+  expect tab.is_visible("Bar DE buckles") and tab.texts(css(".over")) == ["115%", "115%"]
+  expect tab.texts(css(".readings td:first-child b"))[..2] == ["DE", "BC"]
 }
 
 // Joint A is 12.777 m from E, and 4.5 m from B.
