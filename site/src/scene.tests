@@ -75,7 +75,8 @@ test "any crane's load test shows its own forces, and names its worst bar" (
   tab.click("Load test")
 
   rows = tab.texts(css(".readings tbody td")).chunks(4).map(cells => cells.join(" | "))
-  expect rows.sorted() == report.readings.map(row_for).sorted()
+  expect rows == hardest_first(report.readings).map(row_for)
+  expect rows[0] == row_for(report.worst())
   for reading in report.readings {
     expect tab.count(css(".member.{sense_of(reading)}[data-name={name_of(reading.member)}]")) == 1
   }
@@ -97,6 +98,12 @@ test "any crane's load test shows its own forces, and names its worst bar" (
     expect tab.texts(css(".tag.worst")) == ["{name} {worst.percent()}%"]
     expect tab.count(css(".over")) == report.readings.count(reading => reading.is_over())
   }
+}
+
+// It compares the shares exactly, and bars that tie stay in order of age.
+fn hardest_first(take readings: List<Reading>) -> List<Reading> {
+  readings.sort_with((a, b) => a.force.abs() * b.limit() > b.force.abs() * a.limit())
+  readings
 }
 
 fn row_for(reading: Reading) -> Text {
