@@ -28,7 +28,9 @@ pub view Results(report: Report) {
   </section>
 }
 
-data Row { name: Text, bar: Text, force: Int, limit: Int, percent: Int }
+// Rows are sorted by `share`, since the rounded `percent` could put another bar above the named
+// one.
+data Row { name: Text, bar: Text, force: Int, limit: Int, percent: Int, share: F64 }
 Row is fields.Fields
 
 fn row_for(reading: Reading) -> Row {
@@ -38,6 +40,7 @@ fn row_for(reading: Reading) -> Row {
     force: reading.force,
     limit: reading.limit(),
     percent: reading.percent(),
+    share: F64(reading.force.abs()) / F64(reading.limit()),
   }
 }
 
@@ -47,9 +50,9 @@ view Readings(readings: List<Reading>) {
     data_table.column("name", "Bar"),
     data_table.column("force", "Force, kg", numeric: true),
     data_table.column("limit", "Limit", numeric: true),
-    data_table.column("percent", "Used", numeric: true),
+    data_table.column("share", "Used", numeric: true),
   ]
-  live table = data_table.table(@rows, row => row.name, @columns, default_sort: "-percent")
+  live table = data_table.table(@rows, row => row.name, @columns, default_sort: "-share")
 
   <data_table.Table table={@table} label="The force in each bar" cards={false} class="readings">
     view cell(row, field) {

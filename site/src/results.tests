@@ -47,7 +47,7 @@ test "every job is tested with its own weight, and shows the forces that it make
   expect tab.is_visible("It holds!") and rows(tab) == expected
 }
 
-// The rows go by the percentage that's shown, and then by age. The first job is read back above.
+// The rows go by each bar's exact share of its limit. The first job is read back above.
 const foreman_results: List<(Text, Text, List<Text>)> = [
   (
     "Job 2: The Piano",
@@ -109,8 +109,8 @@ const foreman_results: List<(Text, Text, List<Text>)> = [
     [
       "CD 4 m slender | 866 push | 1,125 | 77%",
       "AC 5 m medium | 1,145 push | 2,400 | 48%",
-      "AD 8 m medium | 1,766 pull | 5,000 | 36%",
       "CE 7 m stout | 1,450 push | 4,081 | 36%",
+      "AD 8 m medium | 1,766 pull | 5,000 | 36%",
       "BC 4 m medium | 1,245 push | 3,750 | 34%",
       "FG 7 m slender | 895 pull | 3,000 | 30%",
       "EF 3 m medium | 979 push | 5,000 | 20%",
