@@ -140,3 +140,12 @@ test "an odd job is kept through a reload, and finishing it leads to the next" {
   tab.click("Next job")
   expect tab.texts(css(".brief h2")) == ["Odd Job 2"] and member_count(tab) == 0
 }
+
+test "an odd job that's finished within par earns a star" {
+  tab = open_tab("/")
+  tab.click("Odd jobs")
+  follow_hints(tab)
+  expect not tab.has_text(css("body"), "★")
+  tab.click("Load test")
+  expect tab.has_text(css("body"), "★")
+}
