@@ -7,6 +7,7 @@ import ./frame { Frame, Member, Move, pair }
 import ./helpers { PairCount, random_crane }
 import ./job { Job }
 import ./load_test { Reading }
+import ./odd_jobs
 import ./playing { hold, prompt }
 import ./progress { Progress }
 
@@ -17,6 +18,10 @@ type JobIndex = Int where 0 <= it < 7
 fn open_on(job: Job, crane: [Move]) -> BrowserTab {
   var saved = Progress { last_job: job.id }
   saved.keep_crane(job.id, crane)
+  open_with(saved)
+}
+
+fn open_with(saved: Progress) -> BrowserTab {
   tab = open_blank_tab()
   tab.visit("/")
   tab.store(:local, "progress", json.encode(saved))
@@ -130,6 +135,18 @@ test "the named bar heads the table, though an older one shows the same percenta
   tab.click("Load test")
   expect tab.is_visible("Bar DE buckles") and tab.texts(css(".over")) == ["115%", "115%"]
   expect tab.texts(css(".readings td:first-child b"))[..2] == ["DE", "BC"]
+}
+
+test "any open job shows a star for a best within par, and a tick for one that's over" {
+  set_time_limit(120s)
+  job = each(jobs + [1, 2, 30].map(number => odd_jobs.numbered(number)))
+  over_par = each(-2, 0, 2)
+  var saved = Progress { last_job: job.id }
+  saved.bests[job.id] = job.par() + over_par
+  tab = open_with(saved)
+  expect tab.texts(css(".brief h2")) == [job.title]
+  expect tab.has_text(css("body"), "★") == (over_par <= 0)
+  expect tab.has_text(css("body"), "✓") == (over_par > 0)
 }
 
 // Joint A is 12.777 m from E, and 4.5 m from B.
