@@ -73,7 +73,13 @@ view Brief() {
       <div><dt>"Par"</dt><dd>"{game.job.par()} bars"</dd></div>
       <div><dt>"In the frame"</dt><dd>"{game.frame.members.size} bars"</dd></div>
       if game.achieved.bests.get(game.job.id) is some(best) {
-        <div><dt>"Your best"</dt><dd>"{best} bars"</dd></div>
+        standing = game.achieved.standing(game.job)
+        <div>
+          <dt>"Your best"</dt>
+          <dd>
+            "{best} bars " <span role="img" aria-label={standing.label}>{standing.mark}</span>
+          </dd>
+        </div>
       }
     </dl>
   </section>

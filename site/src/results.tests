@@ -242,7 +242,7 @@ test "only a lift marks a job as done, and the mark outlasts the crane" {
   tab.click("Start over")
   tab.reload()
   expect tab.texts(css(".mark")) == ["★"]
-  expect tab.texts(css(".facts dd")) == ["500 kg", "4 bars", "0 bars", "4 bars"]
+  expect tab.texts(css(".facts dd")) == ["500 kg", "4 bars", "0 bars", "4 bars ★"]
 }
 
 test "a crane with bars to spare is over par, and a leaner one then earns the star" {
