@@ -1,7 +1,7 @@
 // The foreman, who gives hints. He'd rather finish the player's own crane than go back to his plan.
 import ./bars { Bar }
 import ./frame { Arm, Frame, Move }
-import ./geometry { distance }
+import ./geometry { distance, leeway }
 import ./job { Job }
 import ./lot { hook_radius }
 import ./triangle { Side }
@@ -48,7 +48,8 @@ fn last_move(frame: Frame, job: Job) -> Move? {
 }
 
 fn reaches_hook(frame: Frame, bar: Bar, joint: Size) -> Bool {
-  (distance(frame.joints[joint], frame.lot.hook) - F64(bar.length)).abs() <= hook_radius
+  miss = distance(frame.joints[joint], frame.lot.hook) - F64(bar.length)
+  miss.abs() <= hook_radius + leeway
 }
 
 fn arms(frame: Frame) -> List<Arm> {
