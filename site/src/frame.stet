@@ -1,4 +1,5 @@
 // The frame, which grows by one pair of bars and one joint at a time.
+import json { Json }
 import ./bars { Bar }
 import ./geometry { Point, apart_both_ways, distance, leeway, pythagoras }
 import ./lot { Lot, Obstacle, are_apart, bounds }
@@ -10,6 +11,7 @@ pub const anchor_count = 2
 // A bar, and the joint that it's pinned to.
 pub data Arm { bar: Bar, joint: Size }
 pub data Move { first: Arm, second: Arm, side: Side }
+pub Move is Json
 
 pub fn pair(first: Bar, on_first: Size, second: Bar, on_second: Size, side: Side) -> Move {
   Move {

@@ -1,5 +1,9 @@
+import json
 import test_tabs { BrowserTab, css, open_tab }
+import ./catalog { jobs }
+import ./odd_jobs
 import ./playing { follow_hints, member_count, pin, pin_jib, pin_mast }
+import ./progress { Progress }
 
 with test_tabs
 
@@ -64,4 +68,77 @@ test "a first visit says nothing, but one on which nothing can be read says so" 
   pin_jib(tab)
   tab.click("Load test")
   expect tab.is_visible("It holds!")
+}
+
+const played = [jobs[0], jobs[6], odd_jobs.numbered(1)]
+
+type Played = Int where 0 <= it < 3
+type Part = last_job | crane(Played) | best(Played)
+
+fn all_finished() -> Progress {
+  var progress = Progress { last_job: jobs[6].id }
+  for job in played {
+    progress.keep_crane(job.id, job.plan)
+    progress.record_test(job, job.plan)
+  }
+
+  progress
+}
+
+fn without(part: Part) -> Progress {
+  var progress = all_finished()
+  match part {
+    :last_job => progress.last_job = ""
+    :crane(index) => _ = progress.cranes.swap_remove(played[index].id)
+    :best(index) => _ = progress.bests.swap_remove(played[index].id)
+  }
+
+  progress
+}
+
+// The part's name and its value, as the game saves them.
+fn written(part: Part) -> (Text, Text) {
+  match part {
+    :last_job => ("last_job", json.encode(jobs[6].id))
+    :crane(index) => (played[index].id, json.encode(played[index].plan))
+    :best(index) => (played[index].id, "{played[index].par()}")
+  }
+}
+
+const punctuation = `"[]{},:\`
+
+type Mark = Int where 0 <= it < 8
+type Marks = List<Mark> where it.size <= 3
+type Damage = other_json(json.Sample) | scribble(from: u16, length: u8, marks: Marks)
+
+// The first kind leaves the text as JSON, with names in it that belong elsewhere. The second seldom
+// does.
+fn Damage.done_to(self, value: Str) -> Text {
+  match self {
+    :other_json(sample) => json.fill(`{"bests": {"shed": 2}, "cranes": ?}`, sample.tree())
+    :scribble(from, length, marks) => {
+      start = Int(from) % value.size
+      scribble = marks.map(mark => punctuation[mark..mark + 1]).join("")
+      "{value[..start]}#{scribble}{value[min(start + length, value.size)..]}"
+    }
+  }
+}
+
+test "any damage to any one part is told once, and costs just that part" (
+  part: Part,
+  harm: Damage,
+) {
+  set_time_limit(5m)
+  (name, value) = written(part)
+  tab = open_tab("/")
+  tab.store(:local, "progress", json.encode(all_finished()))
+  damage(tab, "\"{name}\":{value}", "\"{name}\":{harm.done_to(value)}")
+  tab.reload()
+  expect tab.texts(css(".brief h2")) == [jobs[if part == :last_job { 0 } else { 6 }].title]
+  expect tab.is_visible(notice)
+
+  tab.click("Dismiss")
+  tab.reload()
+  expect not tab.is_visible(notice)
+  expect json.try_decode<Progress>(tab.stored(:local, "progress") else "") == without(part)
 }
