@@ -49,6 +49,8 @@ html, body { background: var(--paper) }
 
 .mark.at_par { background: var(--steel); color: #27313d }
 
+.loss { display: flex; align-items: center; justify-content: space-between; margin-bottom: 10px }
+
 .workspace {
   display: grid;
   grid-template:

@@ -23,6 +23,7 @@ view Page() {
       <help.Help/>
       <JobPicker/>
     </header>
+    if game.achieved.has_loss { <LossNotice/> }
     <main class="workspace">
       <Brief/>
       <div class="stage"><Scene/></div>
@@ -38,6 +39,13 @@ view Page() {
       </div>
     </main>
     <tooltips.Tooltips/>
+  </div>
+}
+
+view LossNotice() {
+  <div class="alert warning loss">
+    <span role="alert">"Some saved progress couldn't be read."</span>
+    <button class="small" on.click={game.dismiss_loss()}>"Dismiss"</button>
   </div>
 }
 

@@ -13,6 +13,11 @@ pub fn find(id: Str) -> Job? {
   jobs.first_where(job => job.id == id)
 }
 
+// Unlike `find`, this doesn't have to make an odd job, which is slow.
+pub fn has(id: Str) -> Bool {
+  odd_jobs.number_of(id) is not none or jobs.any(job => job.id == id)
+}
+
 // The listed job that follows this one.
 pub fn after(job: Job) -> Job? { jobs.get((try jobs.find_where(it => it.id == job.id)) + 1) }
 

@@ -9,11 +9,17 @@ import ./frame { Frame, Move }
 import ./job { Job }
 import ./odd_jobs
 import ./progress { Progress }
+import ./salvage
 import ./triangle { Side }
 
 const strain_ms = 1600.0
 
-live saved = storage.slot("progress", Progress {}, on.outside_change: follow_other_tab())
+live saved = storage.slot(
+  "progress",
+  Progress {},
+  from_text: text => salvage.read_progress(text),
+  on.outside_change: follow_other_tab(),
+)
 
 pub var job: Job = catalog.find(@saved.value.last_job) else catalog.jobs[0]
 pub var draft = Draft {}
@@ -64,6 +70,8 @@ fn load_crane() {
 fn follow_other_tab() {
   if saved_moves() != @moves { load_crane() }
 }
+
+pub fn dismiss_loss() { @saved.change(it => it.has_loss = false) }
 
 pub fn open(chosen: Job) {
   if chosen.id == @job.id { return }

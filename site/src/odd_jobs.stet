@@ -18,7 +18,8 @@ const decoys = 4
 pub fn id(number: Number) -> Text { "odd-{number}" }
 
 pub fn number_of(job_id: Str) -> Number? {
-  Number.of(try (try job_id.strip_prefix("odd-")).to_int())
+  number = try Number.of(try (try job_id.strip_prefix("odd-")).to_int())
+  if id(number) == job_id { number } else { none }
 }
 
 pub fn numbered(number: Number) -> Job {

@@ -1,5 +1,5 @@
 expect number_of(id(12)) == 12
-expect number_of("odd-0") is none and number_of("piano") is none
+expect number_of("odd-0") is none and number_of("odd-01") is none and number_of("piano") is none
 
 test "an odd job is the same each time, and differs from the next" {
   expect numbered(1) == numbered(1)

@@ -10,9 +10,11 @@ pub data Progress {
   cranes: Map<Text, List<Move>> = Map(),
   // The fewest bars with which each job has been finished.
   bests: Map<Text, Size> = Map(),
+  // Some of it couldn't be read, and the player hasn't yet dismissed the notice of that.
+  has_loss: Bool = false,
 }
 
-pub Progress is Json
+pub Progress is Json { is_saved = true }
 
 pub fn Progress.crane(self, job_id: Str) -> List<Move> { @cranes.get(job_id) else [] }
 

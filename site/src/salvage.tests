@@ -1,5 +1,5 @@
 import json
-import test_tabs { BrowserTab, css, open_tab }
+import test_tabs { BrowserTab, css, open_tab, wait }
 import ./catalog { jobs }
 import ./odd_jobs
 import ./playing { follow_hints, member_count, pin, pin_jib, pin_mast }
@@ -142,3 +142,94 @@ test "any damage to any one part is told once, and costs just that part" (
   expect not tab.is_visible(notice)
   expect json.try_decode<Progress>(tab.stored(:local, "progress") else "") == without(part)
 }
+
+test "progress that was saved before losses were told opens whole, with no notice" {
+  tab = open_tab("/")
+  tab.store(
+    :local,
+    "progress",
+    `{"last_job":"","cranes":{"shed":[{"first":{"bar":{"length":7,"gauge":"medium"},"joint":0},`
+      + `"second":{"bar":{"length":5,"gauge":"medium"},"joint":1},"side":"left"}]},`
+      + `"bests":{"shed":6,"odd-1":8}}`,
+  )
+  tab.reload()
+  expect summary(tab) == ["Over the Shed", "2 bars", "6 bars ✓"] and not tab.is_visible(notice)
+  tab.click("Odd jobs")
+  expect summary(tab) == ["Odd Job 2", "0 bars"]
+}
+
+test "the notice waits through saves and reloads, and one tab dismisses it for all" {
+  (one, other) = (finish_two_jobs(), open_tab("/"))
+  damage(one, `"shed":4`, `"shed":null`)
+  other.click("Job 3: Tank Row")
+  one.reload()
+  wait(1s)
+  expect one.is_visible(notice) and other.is_visible(notice)
+  one.click("Dismiss")
+  wait(1s)
+  expect not one.is_visible(notice) and not other.is_visible(notice)
+
+  damage(one, `"piano":6`, `"piano":null`)
+  wait(1s)
+  expect other.is_visible(notice)
+}
+
+test "the notice can be dismissed when nothing can be saved" {
+  tab = open_tab("/")
+  tab.store(:local, "progress", "not a crane")
+  tab.set_storage_full(true)
+  tab.reload()
+  tab.click("Dismiss")
+  pin_mast(tab)
+  expect not tab.is_visible(notice)
+}
+
+test "a copy of damaged text is kept when it's saved over" {
+  tab = open_tab("/")
+  tab.store(:local, "progress", "not a crane")
+  tab.click("Dismiss")
+  expect tab.stored_keys(:local).any(key => tab.stored(:local, key) == "not a crane")
+}
+
+test "one stray character in a crane, or in its name, costs no other part" {
+  set_time_limit(5m)
+  index = each(0..3)
+  (text, (name, value)) = (json.encode(all_finished()), written(:crane(index)))
+  entry = "\"{name}\":{value}"
+  for at in 1..entry.size {
+    for stray in ["", "x", "\"", "[", "]", "\{", "}", ","] {
+      damaged = text.replace(entry, entry[..at] + stray + entry[at + 1..])
+      if damaged == text { continue }
+      expect read_progress(damaged) == Progress { ..without(:crane(index)), has_loss: true }
+    }
+  }
+}
+
+test "text that's cut short keeps the parts before the cut, and no piece of the next" {
+  set_time_limit(5m)
+  whole = all_finished()
+  text = json.encode(whole)
+  for size in 0..text.size {
+    kept = read_progress(text[..size])
+    expect kept.has_loss
+    expect kept.cranes.all((id, crane) => whole.cranes.get(id) == crane)
+    expect kept.bests.all((id, best) => whole.bests.get(id) == best)
+    if text[..size].contains("bests") { expect kept.cranes == whole.cranes }
+  }
+}
+
+const lost_cranes = Progress {
+  last_job: "piano",
+  bests: Map.of([4], it => ("shed", it)),
+  has_loss: true,
+}
+
+expect read_progress(`{"last_job":"piano","cranes":null,"bests":{"shed":4}}`) == lost_cranes
+expect read_progress(`{"last_job":"piano","cranes":7,"bests":{"shed":4}}`) == lost_cranes
+expect read_progress(`{"last_job":"piano","crates":{},"bests":{"shed":4}}`) == lost_cranes
+
+expect read_progress(`{"last_job":"piano","cranes":{},"bests":{"shed":4,"tank":1,0}}`)
+  == lost_cranes
+
+expect read_progress(`{"last_job":"organ","cranes":{},"bests":{}}`) == Progress { has_loss: true }
+expect read_progress(`{"last_job":"","cranes":{},"bests":{},"theme":"dark"}`) == Progress {}
