@@ -1,0 +1,57 @@
+import test_tabs { BoundingBox, BrowserTab, css, open_tab, wait }
+import ./playing { hold }
+
+with test_tabs
+
+fn holds(outer: BoundingBox, inner: BoundingBox) -> Bool {
+  outer.x <= inner.x
+    and outer.y <= inner.y
+    and inner.x + inner.width <= outer.x + outer.width
+    and inner.y + inner.height <= outer.y + outer.height
+}
+
+// How far apart two boxes are at their closest.
+fn space_between(a: BoundingBox, b: BoundingBox) -> F64 {
+  across = max(a.x - b.x - b.width, b.x - a.x - a.width)
+  down = max(a.y - b.y - b.height, b.y - a.y - a.height)
+  max(across, down)
+}
+
+fn expect_gap_in_view(tab: BrowserTab) {
+  (scene, label) = (tab.bounding_box(css("#scene")), tab.bounding_box(css(".gap text")))
+  ends = tab.bounding_boxes(css(".gap circle"))
+  expect ends.size == 2 and holds(scene, label)
+  for end in ends { expect holds(scene, end) and not label.overlaps(end) }
+  expect space_between(label, tab.bounding_box(css(".gap path"))) < label.height
+}
+
+// Where some of the picture's parts are, from its own corner.
+fn layout(tab: BrowserTab) -> List<BoundingBox> {
+  scene = tab.bounding_box(css("#scene"))
+  tab.bounding_boxes(css("#scene, .street, .obstacle, .ring")).map(box => BoundingBox {
+    ..box,
+    x: (box.x - scene.x).round_to(1),
+    y: (box.y - scene.y).round_to(1),
+    width: box.width.round_to(1),
+    height: box.height.round_to(1),
+  })
+}
+
+test "a gap that's off the lot is in view until its pair is put down" {
+  set_time_limit(60s)
+  tab = open_tab("/")
+  tab.resize(each(390, 1366), 800)
+  tab.click("Job 7: The Elephant")
+  before = layout(tab)
+  hold(tab, "3 m medium", "A")
+  hold(tab, "8 m slender", "B")
+  wait(1s)
+
+  // Its ends are 1.5 m and 2 m to the left of the lot.
+  expect tab.attribute(css(".gap path"), "d") == "M-60 -20L-80 -20"
+  expect tab.texts(css(".gap text")) == ["Gap: 0.50 m"]
+  expect_gap_in_view(tab)
+
+  tab.click("Put the pair down")
+  expect layout(tab) == before
+}
