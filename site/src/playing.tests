@@ -1,5 +1,26 @@
 // Steps that the page tests share.
-import test_tabs { BrowserTab, css }
+import json
+import test_tabs { BrowserTab, css, open_blank_tab }
+import ./frame { Move }
+import ./job { Job }
+import ./progress { Progress }
+
+pub type JobIndex = Int where 0 <= it < 7
+pub type Width = Int where 320 <= it <= 1920
+
+pub fn open_on(job: Job, crane: [Move]) -> BrowserTab {
+  var saved = Progress { last_job: job.id }
+  saved.keep_crane(job.id, crane)
+  open_with(saved)
+}
+
+pub fn open_with(saved: Progress) -> BrowserTab {
+  tab = open_blank_tab()
+  tab.visit("/")
+  tab.store(:local, "progress", json.encode(saved))
+  tab.reload()
+  tab
+}
 
 pub fn hold(tab: BrowserTab, bar: Str, joint: Str) {
   tab.click("{bar} bar")

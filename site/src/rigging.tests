@@ -1,5 +1,12 @@
+import random
 import test_tabs { BoundingBox, BrowserTab, css, open_tab, wait }
-import ./playing { hold }
+import ./catalog { jobs }
+import ./draft { Draft }
+import ./frame { Frame, Move, pair }
+import ./helpers { PairCount, random_crane }
+import ./playing { JobIndex, Width, hold, open_on }
+import ./triangle { Misfit }
+import ./words { bar_name, joint_name }
 
 with test_tabs
 
@@ -54,4 +61,47 @@ test "a gap that's off the lot is in view until its pair is put down" {
 
   tab.click("Put the pair down")
   expect layout(tab) == before
+}
+
+// Every pair of the frame's spare bars that makes no triangle.
+fn misfits(frame: Frame) -> List<(Move, Misfit)> {
+  var found = List<(Move, Misfit)>()
+  for first in frame.spare_bars() {
+    for second in frame.spare_bars() {
+      for on_second in 0..frame.joints.size {
+        for on_first in 0..on_second {
+          move = pair(first, on_first, second, on_second, :left)
+          if Draft.holding(move).outlook(frame) is :misfit(reason) { found.push((move, reason)) }
+        }
+      }
+    }
+  }
+
+  found
+}
+
+test "on any crane and at any width, a gap's ends are in view with its label beside them" (
+  index: JobIndex,
+  seed: u16,
+  pairs: PairCount,
+  width: Width,
+) {
+  set_time_limit(10m)
+  job = jobs[index]
+  crane = random_crane(job.lot, seed, min(pairs, job.plan.size))
+  all = misfits(Frame.built(job.lot, crane))
+  tab = open_on(job, crane)
+  tab.resize(width, 900)
+
+  // Pairs that overshoot are rarer, and are the ones that leave the lot.
+  var rng = random.new(Int(seed))
+  for (move, _) in rng.sample(all.filter(it => it.1 is :too_uneven(_)), 2) + rng.sample(all, 1) {
+    for arm in [move.first, move.second] {
+      tab.press_in("{bar_name(arm.bar)} bar", "enter")
+      tab.press_in("Joint {joint_name(arm.joint)}", "enter")
+    }
+
+    expect_gap_in_view(tab)
+    tab.press("escape")
+  }
 }

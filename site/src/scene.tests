@@ -1,33 +1,15 @@
 // These open the page on generated cranes, and compare what it shows with what the rules say.
-import json
-import test_tabs { BrowserTab, css, open_blank_tab }
+import test_tabs { css }
 import ./bars { medium, slender, stout }
 import ./catalog { jobs }
-import ./frame { Frame, Member, Move, pair }
+import ./frame { Frame, Member, pair }
 import ./helpers { PairCount, random_crane }
-import ./job { Job }
 import ./load_test { Reading }
 import ./odd_jobs
-import ./playing { hold, prompt }
+import ./playing { JobIndex, hold, open_on, open_with, prompt }
 import ./progress { Progress }
 
 with test_tabs
-
-type JobIndex = Int where 0 <= it < 7
-
-fn open_on(job: Job, crane: [Move]) -> BrowserTab {
-  var saved = Progress { last_job: job.id }
-  saved.keep_crane(job.id, crane)
-  open_with(saved)
-}
-
-fn open_with(saved: Progress) -> BrowserTab {
-  tab = open_blank_tab()
-  tab.visit("/")
-  tab.store(:local, "progress", json.encode(saved))
-  tab.reload()
-  tab
-}
 
 fn letter(joint: Size) -> Text { "ABCDEFGHIJ"[joint..joint + 1] }
 
