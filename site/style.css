@@ -82,7 +82,7 @@ dialog { width: min(40rem, 100vw - 24px); max-width: none }
 @media (max-width: 900px) {
   .page { max-width: 720px; padding-inline: 10px }
   .workspace { display: flex; flex-direction: column; gap: 10px }
-  .stage { align-self: stretch; --label-scale: 1.3 }
+  .stage { align-self: stretch }
 }
 
 /* On a phone, the picture stays in view while the heap and the panel scroll under it. */
@@ -92,6 +92,6 @@ dialog { width: min(40rem, 100vw - 24px); max-width: none }
   .jobs { flex: 100% }
   .jobs button { flex: auto; min-width: 0; padding-inline: 4px }
   .brief h2 { font-size: 1.2rem }
-  .stage { position: sticky; top: 0; z-index: 5; margin-inline: -10px; border-radius: 0; --label-scale: 1.8 }
+  .stage { position: sticky; top: 0; z-index: 5; margin-inline: -10px; border-radius: 0 }
   html { scroll-padding-top: 70vw }
 }

@@ -36,6 +36,9 @@ pub fn midpoint(a: Point, b: Point) -> Point { (a + b) / 2.0 }
 // This is positive if `b` points to the left of `a`, and zero if they're in line.
 pub fn cross(a: Point, b: Point) -> F64 { a.x * b.y - a.y * b.x }
 
+pub fn Area.width(self) -> F64 { @right - @left }
+pub fn Area.height(self) -> F64 { @top - @bottom }
+
 // A point on an edge counts.
 pub fn Area.has(self, point: Point) -> Bool {
   @left - leeway <= point.x <= @right + leeway and @bottom - leeway <= point.y <= @top + leeway

@@ -1,6 +1,7 @@
 // What the mouse is pointing at or carrying. A finger only taps, so that it can still scroll.
 import page
 import ./bars { Bar }
+import ./camera
 import ./draft { Choice, Draft }
 import ./game
 import ./geometry { Point, distance }
@@ -70,6 +71,7 @@ pub fn drag(event: PointerEvent) {
   if distance(start, on_screen(event)) > drag_threshold { @has_dragged = true }
   scene = page.rect("#scene") else return
   @pointer = picture.point_at(
+    camera.shown,
     (event.client_x - scene.x) / scene.width,
     (event.client_y - scene.y) / scene.height,
   )

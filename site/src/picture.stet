@@ -1,13 +1,41 @@
 // How the lot's meters map onto the picture, whose y points down.
-import ./geometry { Point, distance }
+import ./geometry { Area, Point, distance }
 
 pub const units_per_meter = 40.0
 
-// The picture shows the lot, with half a meter around it and the street below.
-pub const left = -20.0
-pub const top = -620.0
-pub const width = 1000.0
-pub const height = 660.0
+const margin = 0.5
+
+// The picture usually shows the lot, with its margin around it and the street below.
+pub const usual = Area { left: -margin, right: 24.0 + margin, bottom: -1.0, top: 15.0 + margin }
+
+// The least that shows these points too. It has the usual shape, so the rest of the page stays put.
+pub fn around(points: [Point]) -> Area {
+  var area = usual
+  for point in points {
+    area = Area {
+      left: min(area.left, point.x - margin),
+      right: max(area.right, point.x + margin),
+      bottom: min(area.bottom, point.y - margin),
+      top: max(area.top, point.y + margin),
+    }
+  }
+
+  wider = max(0.0, area.height() * usual.width() / usual.height() - area.width())
+  taller = max(0.0, area.width() * usual.height() / usual.width() - area.height())
+  Area {
+    ..area,
+    left: area.left - wider / 2.0,
+    right: area.right + wider / 2.0,
+    top: area.top + taller,
+  }
+}
+
+// How many times smaller than usual things look.
+pub fn zoom(shown: Area) -> F64 { shown.width() / usual.width() }
+
+pub fn view_box(shown: Area) -> Text {
+  "{units(shown.left)} {units(-shown.top)} {units(shown.width())} {units(shown.height())}"
+}
 
 pub fn units(meters: F64) -> F64 { (meters * units_per_meter).round_to(2) }
 
@@ -35,6 +63,6 @@ pub fn path(points: [Point]) -> Text {
 }
 
 // The point of the lot that's at these fractions of the way across and down the picture.
-pub fn point_at(rightward: F64, downward: F64) -> Point {
-  Point { x: left + rightward * width, y: -(top + downward * height) } / units_per_meter
+pub fn point_at(shown: Area, rightward: F64, downward: F64) -> Point {
+  Point { x: shown.left + rightward * shown.width(), y: shown.top - downward * shown.height() }
 }

@@ -14,3 +14,11 @@ pub fn straining(pin: Point, length: Int, other_pin: Point, other_length: Int) -
   is_overreached = other_length > length and F64(other_length) > distance(pin, other_pin)
   if is_overreached { direction(other_pin, pin) } else { direction(pin, other_pin) }
 }
+
+// Where the two bars' free ends are then.
+pub fn nearest_ends(pin: Point, length: Int, other_pin: Point, other_length: Int) -> List<Point> {
+  [
+    pin + straining(pin, length, other_pin, other_length) * F64(length),
+    other_pin + straining(other_pin, other_length, pin, length) * F64(other_length),
+  ]
+}

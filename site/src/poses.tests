@@ -8,8 +8,7 @@ test "the ends of a refused pair are drawn as far apart as its gap" (
   second: Length,
 ) {
   (a, b) = (Point {}, Point { x: 0.6, y: 0.8 } * (F64(span) / 100.0))
-  first_end = a + straining(a, first, b, second) * F64(first)
-  second_end = b + straining(b, second, a, first) * F64(second)
+  [first_end, second_end] = nearest_ends(a, first, b, second) else panic("a pair has two ends")
   reason = misfit(distance(a, b), first, second) else return
   match reason {
     :too_short(gap) | :too_uneven(gap) => expect distance(first_end, second_end).is_near(gap, 1e-9)

@@ -27,4 +27,5 @@
   text-anchor: middle;
 }
 
-.gap .label { font-size: calc(19px * var(--label-scale, 1)) }
+/* It keeps its size on the screen when the picture steps back. */
+.gap .label { font-size: calc(19px * var(--label-scale, 1) * var(--zoom)) }

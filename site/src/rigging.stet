@@ -1,9 +1,11 @@
 // The pair in progress, as the picture shows it: how far each bar reaches, and where the two meet
 // or by how much they miss.
+import ./camera
+import ./caption
 import ./draft { Swing }
 import ./frame { Arm }
 import ./game
-import ./geometry { Point, midpoint }
+import ./geometry { Point }
 import ./lot { bounds }
 import ./picture { across, down, moved_to, touch_radius, units }
 import ./poses
@@ -39,16 +41,13 @@ view LooseBar(arm: Arm, heading: Point) {
   </g>
 }
 
-pub view Outcome(targets: List<Point>) {
+pub view Swings(targets: List<Point>) {
   first = game.draft.first.arm() else return
   second = game.draft.second.arm() else return
+  :meets(swings) = game.outlook else return
 
-  match game.outlook {
-    :unfinished => {}
-    :misfit(reason) => <Gap first={first} second={second} reason={reason}/>
-    :meets(swings) => for swing in swings {
-      <Target swing={swing} pins={(pin_of(first), pin_of(second))} targets={targets}/>
-    }
+  for swing in swings {
+    <Target swing={swing} pins={(pin_of(first), pin_of(second))} targets={targets}/>
   }
 }
 
@@ -73,20 +72,24 @@ view Target(swing: Swing, pins: (Point, Point), targets: List<Point>) {
   </g>
 }
 
-view Gap(first: Arm, second: Arm, reason: Misfit) {
-  live ends = [
-    pin_of(first) + heading(first, second) * F64(first.bar.length),
-    pin_of(second) + heading(second, first) * F64(second.bar.length),
-  ]
+pub view Gap(reason: Misfit) {
   live text = match reason {
     :too_short(meters) | :too_uneven(meters) => "Gap: {words.gap(meters)}"
     :flat => "Too flat to be rigid"
   }
 
-  <g class="gap">
-    <path d={picture.path(@ends)}/>
-    for i, end in @ends key i { <circle cx={across(end)} cy={down(end)} r="6"/> }
-    <Label at={midpoint(@ends[0], @ends[1])} text={@text}/>
+  ends = camera.gap_ends()
+  zoom = picture.zoom(camera.shown)
+  label = caption.beside(ends, @text, camera.shown, camera.label_scale)
+
+  <g class="gap" style.--zoom="{zoom}">
+    <path d={picture.path(ends)}/>
+    for i, end in ends key i {
+      <circle cx={across(end)} cy={down(end)} r={6.0 * zoom}/>
+    }
+    <text class="label" x={across(label.at)} y={down(label.at)} style.text-anchor={label.anchor}>
+      {@text}
+    </text>
   </g>
 }
 

@@ -1,9 +1,11 @@
 import random
 import test_tabs { BoundingBox, BrowserTab, css, open_tab, wait }
+import ./bars { medium }
 import ./catalog { jobs }
 import ./draft { Draft }
 import ./frame { Frame, Move, pair }
 import ./helpers { PairCount, random_crane }
+import ./job { Job }
 import ./playing { JobIndex, Width, hold, open_on }
 import ./triangle { Misfit }
 import ./words { bar_name, joint_name }
@@ -86,7 +88,7 @@ test "on any crane and at any width, a gap's ends are in view with its label bes
   pairs: PairCount,
   width: Width,
 ) {
-  set_time_limit(10m)
+  set_time_limit(60s)
   job = jobs[index]
   crane = random_crane(job.lot, seed, min(pairs, job.plan.size))
   all = misfits(Frame.built(job.lot, crane))
@@ -104,4 +106,36 @@ test "on any crane and at any width, a gap's ends are in view with its label bes
     expect_gap_in_view(tab)
     tab.press("escape")
   }
+}
+
+test "while the picture has stepped back, a bar is still dropped where the pointer is" {
+  tab = open_on(jobs[6], [])
+  hold(tab, "3 m medium", "A")
+  hold(tab, "8 m slender", "B")
+  tab.drag("5 m medium bar", "Joint A")
+  expect tab.texts(css(".slot b")) == ["5 m medium", "on joint A", "8 m slender", "on joint B"]
+}
+
+test "the picture stays as it is for a gap that's on the lot" {
+  tab = open_on(jobs[1], [])
+  hold(tab, "9 m stout", "A")
+  hold(tab, "4 m medium", "B")
+  expect tab.count(css(".gap")) == 1
+  expect tab.attribute(css("#scene"), "viewBox") == "-20 -620 1000 660"
+}
+
+test "a gap is in view beyond the street, the sky and the lot's far side" {
+  set_time_limit(120s)
+  (job, crane, first, on_first, second, on_second) = each<(Job, List<Move>, Str, Str, Str, Str)>(
+    (jobs[1], [pair(medium(5), 0, medium(4), 1, :left)], "4 m slender", "B", "9 m stout", "C"),
+    (jobs[5], jobs[5].plan[..4], "3 m slender", "F", "7 m slender", "E"),
+    (jobs[3], [], "8 m stout", "A", "3 m medium", "B"),
+  )
+
+  tab = open_on(job, crane)
+  tab.resize(each(390, 1366), 900)
+  hold(tab, first, on_first)
+  hold(tab, second, on_second)
+  expect tab.attribute(css("#scene"), "viewBox") != "-20 -620 1000 660"
+  expect_gap_in_view(tab)
 }

@@ -1,4 +1,5 @@
 // The picture of the lot, with the crane in it.
+import ./camera
 import ./crane
 import ./game
 import ./geometry { Point }
@@ -24,17 +25,20 @@ pub view Scene() {
 
   <svg
     id="scene"
-    viewBox="{picture.left} {picture.top} {picture.width} {picture.height}"
+    viewBox={picture.view_box(camera.shown)}
+    style.--label-scale="{camera.label_scale}"
     role="group"
     aria-label="The building site"
   >
-    <Scenery lot={game.job.lot}/>
+    <Scenery lot={game.job.lot} shown={camera.shown}/>
     <crane.Members frame={game.frame} shape={@shape}/>
     <loading.Load joints={@shape.joints}/>
     <rigging.LooseBars/>
-    <rigging.Outcome targets={targets()}/>
+    <rigging.Swings targets={targets()}/>
     <Preview/>
     <crane.Joints joints={@shape.joints} targets={targets()}/>
+    // This comes after the joints, which could otherwise hide it.
+    if game.outlook is :misfit(reason) { <rigging.Gap reason={reason}/> }
     if game.report is some(report) {
       <loading.Tags report={report} joints={@shape.joints}/>
       <loading.Legend/>

@@ -8,24 +8,24 @@ const skyline =
     + "v120h40v-44h56v96h36v-150h10l12-60 12 60h10v110h58v-66h64v50h34v-130h58v104h44v-40l26-22 26 22"
     + "v80h40v-64h68V0Z"
 
-pub view Scenery(lot: Lot) {
+pub view Scenery(lot: Lot, shown: Area) {
   <g aria-hidden="true">
-    <Sky/>
+    <Sky shown={shown}/>
     for i, obstacle in lot.obstacles key i {
       match obstacle.kind {
         :house => <House area={obstacle.area}/>
         :tower => <Tower area={obstacle.area}/>
-        :wires => <Wires area={obstacle.area}/>
+        :wires => <Wires area={obstacle.area} shown={shown}/>
       }
     }
-    <Street/>
+    <Street shown={shown}/>
     <Footing anchor={lot.anchors.0}/>
     <Footing anchor={lot.anchors.1}/>
     <HookPoint at={lot.hook}/>
   </g>
 }
 
-view Sky() {
+view Sky(shown: Area) {
   <defs>
     <linearGradient id="sky" x2="0" y2="1">
       <stop class="sky-top"/>
@@ -44,7 +44,13 @@ view Sky() {
       <rect class="hazard" width="7" height="16"/>
     </pattern>
   </defs>
-  <rect x="-20" y="-620" width="1000" height="620" fill="url(#sky)"/>
+  <rect
+    x={units(shown.left)}
+    y={units(-shown.top)}
+    width={units(shown.width())}
+    height={units(shown.top)}
+    fill="url(#sky)"
+  />
   <circle class="sun" cx="890" cy="-300" r="52"/>
   <path class="cloud" d="M60-500a22 22 0 0 1 24-22a32 32 0 0 1 60-6a24 24 0 0 1 34 28Z"/>
   <path class="cloud" d="M730-540a18 18 0 0 1 22-18a26 26 0 0 1 50-2a18 18 0 0 1 26 20Z"/>
@@ -52,9 +58,11 @@ view Sky() {
   <rect x="-20" y="-620" width="1000" height="620" fill="url(#meters)"/>
 }
 
-view Street() {
-  <rect class="street" x="-20" width="1000" height="40"/>
-  <rect class="curb" x="-20" width="1000" height="5"/>
+view Street(shown: Area) {
+  (left, width) = (units(shown.left), units(shown.width()))
+
+  <rect class="street" x={left} width={width} height={units(-shown.bottom)}/>
+  <rect class="curb" x={left} width={width} height="5"/>
   for meter in 0..=24 by 2 {
     <text class="ruler" x={units(F64(meter))} y="27">
       if meter == 0 { "0 m" } else { "{meter}" }
@@ -116,14 +124,22 @@ view Windows(width: F64, height: F64, pitch: F64) {
 }
 
 // The wires run toward the viewer, and hang from a gantry above the picture.
-view Wires(area: Area) {
+view Wires(area: Area, shown: Area) {
   live width = units(area.right - area.left)
   live height = units(area.top - area.bottom)
+  live above = units(shown.top - area.top) + 2.0
 
   <g class="obstacle" transform={moved_to(Point { x: area.left, y: area.top })}>
-    <rect class="keep-out" y="-22" width={@width} height={@height + 22.0} fill="url(#hazard)"/>
+    <rect
+      class="keep-out"
+      y={-@above}
+      width={@width}
+      height={@height + @above}
+      fill="url(#hazard)"
+    />
     <g transform="translate({@width / 2.0} {@height - 70.0})">
-      <path class="gantry" d="M-9 0V{40.0 - @height}M9 0V{40.0 - @height}M-48 0H48L9-26H-9Z"/>
+      mast_top = 62.0 - @height - @above
+      <path class="gantry" d="M-9 0V{mast_top}M9 0V{mast_top}M-48 0H48L9-26H-9Z"/>
       for x in [-42, 0, 42] {
         <path class="gantry" d="M{x} 0v26m-6-18h12m-12 6h12m-12 6h12"/>
         <circle class="wire" cx={x} cy="30" r="5"/>

@@ -1,0 +1,32 @@
+// How much of the street the picture shows, and how large its labels are.
+import ./game
+import ./geometry { Point }
+import ./picture
+import ./poses
+
+// The picture steps back for as long as a gap would be outside it.
+pub live shown = picture.around(gap_ends())
+
+// A smaller picture has larger labels. The style sheets read this as --label-scale.
+pub var label_scale = scale_for_window()
+
+// The two ends of the pair in hand, if it makes no triangle.
+pub fn gap_ends() -> List<Point> {
+  if game.outlook is not :misfit(_) { return [] }
+  (some(first), some(second)) = (game.draft.first.arm(), game.draft.second.arm()) else return []
+  joints = game.frame.joints
+  poses.nearest_ends(joints[first.joint], first.bar.length, joints[second.joint], second.bar.length)
+}
+
+// These are the widths at which style.css changes the layout.
+fn scale_for_window() -> F64 {
+  if Window.matches_media("(max-width: 560px) and (orientation: portrait)") { return 1.8 }
+  if Window.matches_media("(max-width: 900px)") { 1.3 } else { 1.0 }
+}
+
+task follow_window {
+  loop {
+    await Window.wait_for(["resize"])
+    @label_scale = scale_for_window()
+  }
+}
