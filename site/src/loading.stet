@@ -41,7 +41,11 @@ view TrialWeight(at: Point) {
 pub view Tags(report: Report, joints: List<Point>) {
   for i, reading in report.readings key i {
     if i == report.worst_index and reading.is_over() { continue }
-    <g class="tag {verdict.sense(reading.force)}" transform={tag_place(report, i, joints)}>
+    <g
+      class="tag {verdict.sense(reading.force)}"
+      data-bar={words.member_name(reading.member)}
+      transform={tag_place(report, i, joints)}
+    >
       <g>
         <rect x="-23" y="-10" width="46" height="20" rx="10"/><text>"{reading.percent()}%"</text>
       </g>
@@ -53,6 +57,7 @@ pub view Tags(report: Report, joints: List<Point>) {
     worst = report.worst()
     <g
       class="tag worst {verdict.sense(worst.force)}"
+      data-bar={words.member_name(worst.member)}
       transform={tag_place(report, report.worst_index, joints)}
     >
       <g>

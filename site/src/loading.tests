@@ -1,5 +1,9 @@
 import test_tabs { BrowserTab, css, open_tab, wait }
-import ./playing { follow_hints, pin }
+import ./catalog { jobs }
+import ./frame { Frame }
+import ./geometry { cross, direction, distance }
+import ./helpers { PairCount, random_crane }
+import ./playing { JobIndex, Width, follow_hints, open_on, pin }
 
 with test_tabs
 
@@ -15,8 +19,8 @@ fn expect_tags_apart(tab: BrowserTab) {
 
 // Whether none of these tags covers a joint's letter or the hook point's words.
 fn leaves_words_clear(tab: BrowserTab, tags: Str) -> Bool {
-  words = tab.bounding_boxes(css(".joint text, .hook-point text"))
-  tab.bounding_boxes(css(tags)).all(tag => not words.any(word => word.overlaps(tag)))
+  writing = tab.bounding_boxes(css(".joint text, .hook-point text"))
+  tab.bounding_boxes(css(tags)).all(tag => not writing.any(word => word.overlaps(tag)))
 }
 
 test "on a phone, the tags of crossing bars don't hide each other" {
@@ -42,4 +46,58 @@ test "on a phone, the last job's tags leave the hook point and the letters to be
   expect tab.texts(css(".tag")).has("49%") and tab.texts(css(".joint")).join("") == "ABCDEFGH"
   expect leaves_words_clear(tab, ".tag")
   expect_tags_apart(tab)
+}
+
+fn numbers_in(attribute: Text?) -> List<F64> {
+  (attribute else "").split_in(ascii_set(" ()MHQle")).filter_map(part => part.to_float())
+}
+
+fn place_of(tab: BrowserTab, target: Str) -> Point {
+  [x, y] = numbers_in(tab.attribute(target, "transform")) else panic("it has no place")
+  Point { x, y }
+}
+
+// The tag's middle is on the line that's drawn for the bar, whether that's straight, bowed or
+// broken.
+fn expect_on_its_bar(tab: BrowserTab, name: Str) {
+  (from, to) = (place_of(tab, "Joint {name[..1]}"), place_of(tab, "Joint {name[1..]}"))
+  (step, forward) = (place_of(tab, css("[data-bar={name}]")) - from, direction(from, to))
+  (along, span) = (step.x * forward.x + step.y * forward.y, distance(from, to))
+  aside = cross(forward, step) * if to.x < from.x { -1.0 } else { 1.0 }
+  drawn = match numbers_in(tab.attribute(css("[data-name={name}] .paint"), "d")) {
+    [_, _, _, control, _, _] => 2.0 * control * (along / span) * (1.0 - along / span)
+    [_, _, half, kink, ..] if along <= half => kink * along / half
+    [_, _, half, kink, ..] if span - along <= half => -kink * (span - along) / half
+    else => 0.0
+  }
+
+  expect -0.1 <= along <= span + 0.1 and aside.is_near(drawn, 0.5)
+}
+
+test "on any crane and at any width, each tag is on its own bar and covers nothing" (
+  index: JobIndex,
+  seed: u16,
+  pairs: PairCount,
+  width: Width,
+) {
+  set_time_limit(60s)
+  job = jobs[index]
+  crane = random_crane(job.lot, seed, pairs)
+  report = job.load(Frame.built(job.lot, crane)) else panic("it has no bars")
+  tab = open_on(job, crane)
+  tab.set_reduced_motion(true)
+  tab.click("Load test")
+  tab.resize(width, 900)
+  wait(100ms)
+
+  named = "[data-bar={words.member_name(report.worst().member)}]"
+  expect tab.is_visible(css(named)) and tab.count(css(".readings tbody tr")) == 2 * crane.size
+  expect_tags_apart(tab)
+  if tab.count(css(".tag")) > 1 { expect leaves_words_clear(tab, ".tag:not({named})") }
+  for reading in report.readings {
+    name = words.member_name(reading.member)
+    if tab.count(css("[data-bar={name}]")) == 0 { continue }
+    expect tab.texts(css("[data-bar={name}]"))[0].trim_prefix("{name} ") == "{reading.percent()}%"
+    expect_on_its_bar(tab, name)
+  }
 }
