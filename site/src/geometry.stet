@@ -44,6 +44,21 @@ pub fn Area.has(self, point: Point) -> Bool {
   @left - leeway <= point.x <= @right + leeway and @bottom - leeway <= point.y <= @top + leeway
 }
 
+pub fn Area.contains(self, other: Area) -> Bool {
+  @left <= other.left and other.right <= @right and @bottom <= other.bottom and other.top <= @top
+}
+
+spec fn Area.has_inside(self, point: Point) -> Bool {
+  @left < point.x < @right and @bottom < point.y < @top
+}
+
+// Two that only touch don't count.
+pub fn Area.overlaps(self, other: Area) -> Bool {
+  claim every point: Point { if @has_inside(point) and other.has_inside(point) { result } }
+
+  @left < other.right and other.left < @right and @bottom < other.top and other.bottom < @top
+}
+
 // Rounding can only be bounded for points that aren't far away.
 pub fn is_nearby(point: Point) -> Bool { point.x.abs() <= 100.0 and point.y.abs() <= 100.0 }
 

@@ -36,6 +36,9 @@ pub fn Reading.percent(self) -> Int {
   (100 * @force.abs()).ceil_div(@limit())
 }
 
+// The same, unrounded and as a fraction, to sort by.
+pub fn Reading.share(self) -> F64 { F64(@force.abs()) / F64(@limit()) }
+
 // Whether this bar is using a greater share of its limit than the other is.
 fn Reading.is_worse_than(self, other: Reading) -> Bool {
   @force.abs() * other.limit() > other.force.abs() * @limit()

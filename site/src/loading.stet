@@ -1,9 +1,12 @@
 // The load test, as the picture shows it: the load on its cable, and how hard each bar is working.
+import ./camera
 import ./cargo
 import ./game
-import ./geometry { Point, midpoint }
+import ./geometry { Point }
 import ./load_test { Report }
 import ./picture { moved_to }
+import ./sag
+import ./tags
 import ./verdict
 import ./words
 
@@ -38,39 +41,34 @@ view TrialWeight(at: Point) {
   </g>
 }
 
-pub view Tags(report: Report, joints: List<Point>) {
-  for i, reading in report.readings key i {
-    if i == report.worst_index and reading.is_over() { continue }
+// The tags are laid out for the frame as it will settle, and ride there on their bars.
+pub view Tags(report: Report, shape: sag.Shape) {
+  live settled = sag.under_load(game.frame, report, game.job.weight, 1.0)
+  live laid_out = tags.lay_out(report, @settled, game.job.lot.hook, camera.label_scale)
+
+  for tag in @laid_out.filter_map(tag => tag).sorted_by(tag => tag.bar) {
+    (reading, pill) = (report.readings[tag.bar], tags.pill(report, tag.bar))
+    (name, is_headline) = (words.member_name(reading.member), tags.is_headline(report, tag.bar))
     <g
       class="tag {verdict.sense(reading.force)}"
-      data-bar={words.member_name(reading.member)}
-      transform={tag_place(report, i, joints)}
+      class.worst={is_headline}
+      data-bar={name}
+      transform={moved_to(tags.point_on(report, shape, tag.bar, tag.share))}
     >
       <g>
-        <rect x="-23" y="-10" width="46" height="20" rx="10"/><text>"{reading.percent()}%"</text>
+        <rect
+          x={-pill.width / 2.0}
+          y={-pill.height / 2.0}
+          width={pill.width}
+          height={pill.height}
+          rx={pill.height / 2.0}
+        />
+        <text>
+          if is_headline { "{name} {reading.percent()}%" } else { "{reading.percent()}%" }
+        </text>
       </g>
     </g>
   }
-
-  // This is drawn last, so that no other tag covers it.
-  if not report.holds() {
-    worst = report.worst()
-    <g
-      class="tag worst {verdict.sense(worst.force)}"
-      data-bar={words.member_name(worst.member)}
-      transform={tag_place(report, report.worst_index, joints)}
-    >
-      <g>
-        <rect x="-48" y="-14" width="96" height="28" rx="14"/>
-        <text>"{words.member_name(worst.member)} {worst.percent()}%"</text>
-      </g>
-    </g>
-  }
-}
-
-fn tag_place(report: Report, index: Size, joints: [Point]) -> Text {
-  member = report.readings[index].member
-  moved_to(midpoint(joints[member.from], joints[member.to]))
 }
 
 pub view Legend() {

@@ -1,7 +1,7 @@
 import test_tabs { BrowserTab, css, open_tab, wait }
 import ./catalog { jobs }
 import ./frame { Frame }
-import ./geometry { cross, direction, distance }
+import ./geometry { cross, direction }
 import ./helpers { PairCount, random_crane }
 import ./playing { JobIndex, Width, follow_hints, open_on, pin }
 
@@ -32,7 +32,7 @@ test "on a phone, the tags of crossing bars don't hide each other" {
   pin(tab, "5 m slender", "A", "6 m stout", "B", "Swing up")
   run_until_settled(tab)
   expect tab.texts(css(".readings td b")) == ["AD", "42%", "BD", "2%", "AC", "0%", "BC", "0%"]
-  expect tab.texts(css(".tag")).has("42%")
+  expect tab.texts(css("[data-bar=AD]")) == ["42%"]
   expect_tags_apart(tab)
 }
 
@@ -43,7 +43,8 @@ test "on a phone, the last job's tags leave the hook point and the letters to be
   tab.click("Job 7: The Elephant")
   follow_hints(tab)
   run_until_settled(tab)
-  expect tab.texts(css(".tag")).has("49%") and tab.texts(css(".joint")).join("") == "ABCDEFGH"
+  expect tab.texts(css("[data-bar=BD]")) == ["49%"]
+    and tab.texts(css(".joint")).join("") == "ABCDEFGH"
   expect leaves_words_clear(tab, ".tag")
   expect_tags_apart(tab)
 }
@@ -62,9 +63,11 @@ fn place_of(tab: BrowserTab, target: Str) -> Point {
 fn expect_on_its_bar(tab: BrowserTab, name: Str) {
   (from, to) = (place_of(tab, "Joint {name[..1]}"), place_of(tab, "Joint {name[1..]}"))
   (step, forward) = (place_of(tab, css("[data-bar={name}]")) - from, direction(from, to))
-  (along, span) = (step.x * forward.x + step.y * forward.y, distance(from, to))
+  along = step.x * forward.x + step.y * forward.y
   aside = cross(forward, step) * if to.x < from.x { -1.0 } else { 1.0 }
-  drawn = match numbers_in(tab.attribute(css("[data-name={name}] .paint"), "d")) {
+  path = numbers_in(tab.attribute(css("[data-name={name}] .paint"), "d"))
+  span = path.get(4) else path[2]
+  drawn = match path {
     [_, _, _, control, _, _] => 2.0 * control * (along / span) * (1.0 - along / span)
     [_, _, half, kink, ..] if along <= half => kink * along / half
     [_, _, half, kink, ..] if span - along <= half => -kink * (span - along) / half

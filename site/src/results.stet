@@ -40,7 +40,7 @@ fn row_for(reading: Reading) -> Row {
     force: reading.force,
     limit: reading.limit(),
     percent: reading.percent(),
-    share: F64(reading.force.abs()) / F64(reading.limit()),
+    share: reading.share(),
   }
 }
 

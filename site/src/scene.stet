@@ -40,7 +40,7 @@ pub view Scene() {
     // This comes after the joints, which could otherwise hide it.
     if game.outlook is :misfit(reason) { <rigging.Gap reason={reason}/> }
     if game.report is some(report) {
-      <loading.Tags report={report} joints={@shape.joints}/>
+      <loading.Tags report={report} shape={@shape}/>
       <loading.Legend/>
     }
   </svg>

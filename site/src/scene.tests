@@ -8,6 +8,7 @@ import ./load_test { Reading }
 import ./odd_jobs
 import ./playing { JobIndex, hold, open_on, open_with, prompt }
 import ./progress { Progress }
+import ./tags
 
 with test_tabs
 
@@ -57,7 +58,8 @@ test "any crane's load test shows its own forces, and names its worst bar" (
   set_time_limit(5m)
   job = jobs[index]
   crane = random_crane(job.lot, seed, pairs)
-  report = load_test.run(Frame.built(job.lot, crane), job.weight) else panic("it has no bars")
+  frame = Frame.built(job.lot, crane)
+  report = load_test.run(frame, job.weight) else panic("it has no bars")
   tab = open_on(job, crane)
   tab.click("Load test")
 
@@ -68,10 +70,12 @@ test "any crane's load test shows its own forces, and names its worst bar" (
     expect tab.count(css(".member.{sense_of(reading)}[data-name={name_of(reading.member)}]")) == 1
   }
 
-  // A bar that fails has its name on its tag, which is drawn last.
-  others = report.readings.filter(reading => report.holds() or reading != report.worst())
+  // Each bar that has room has a tag, and a named bar that fails has its name on it.
+  laid_out = tags.lay_out(report, sag.under_load(frame, report, job.weight, 1.0), job.lot.hook, 1.0)
+  tagged = laid_out.filter_map(tag => tag?.bar).sorted().map(bar => report.readings[bar])
+  others = tagged.filter(reading => report.holds() or reading != report.worst())
   expect tab.texts(css(".tag:not(.worst)")) == others.map(reading => "{reading.percent()}%")
-  is_trial = Frame.built(job.lot, crane).hook_joint() is none
+  is_trial = frame.hook_joint() is none
   expect tab.texts(css(".trial-weight")) == if is_trial { ["{job.weight} kg"] } else { [] }
 
   (worst, verdict) = (report.worst(), tab.texts(css(".verdict > *")))

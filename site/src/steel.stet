@@ -14,14 +14,26 @@ table thickness(gauge: Gauge) -> Int {
 fn outline(length: F64, give: F64) -> Text {
   span = length + give
   if give < 0.0 {
-    // A parabola that rises this far is as long as the bar.
-    rise = (3.0 * span * -give / 8.0).sqrt()
-    return "M0 0Q{units(span / 2.0)} {units(-2.0 * rise)} {units(span)} 0"
+    return "M0 0Q{units(span / 2.0)} {units(-2.0 * rise(span, give))} {units(span)} 0"
   }
 
   if give == 0.0 { return "M0 0H{units(span)}" }
-  (half, kink) = (units(length / 2.0), units(give * 2.5))
+  (half, kink) = (units(length / 2.0), units(give * kink_per_give))
   "M0 0l{half} {kink}M{units(span)} 0l{-half} {-kink}"
+}
+
+const kink_per_give = 2.5
+
+// A parabola that rises this far is as long as the bar.
+fn rise(span: F64, give: F64) -> F64 { (3.0 * span * -give / 8.0).sqrt() }
+
+// How far that outline is above the straight line between its ends, this share of the way along.
+pub fn bend(length: F64, give: F64, share: F64) -> F64 {
+  span = length + give
+  if give < 0.0 { return 4.0 * rise(span, give) * share * (1.0 - share) }
+  (half, kink) = (length / 2.0, give * kink_per_give)
+  if share * span <= half { return -kink * share * span / half }
+  if (1.0 - share) * span <= half { kink * (1.0 - share) * span / half } else { 0.0 }
 }
 
 // It lies along the x axis, from the origin. Its color is the CSS variable --paint.

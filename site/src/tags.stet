@@ -1,0 +1,123 @@
+// Which bars get a tag in the load test, and where. The sizes here are those that the views and
+// their style sheets draw, in the picture's units, with room for a wide font.
+import ./geometry { Area, Point, direction }
+import ./load_test { Report }
+import ./packing { Tag }
+import ./picture { units_per_meter }
+import ./sag { Shape }
+import ./steel
+
+const outline = 2.5
+
+pub data Pill { width: F64, height: F64 }
+
+// The tag of a named bar that has failed is larger, and has the bar's name in it.
+pub fn is_headline(report: Report, bar: Size) -> Bool {
+  bar == report.worst_index and not report.holds()
+}
+
+pub fn pill(report: Report, bar: Size) -> Pill {
+  extra_digits = F64(max(0, "{report.readings[bar].percent()}".size - 3))
+  if is_headline(report, bar) {
+    return Pill { width: 96.0 + 12.0 * extra_digits, height: 28.0 }
+  }
+
+  Pill { width: 46.0 + 10.0 * extra_digits, height: 20.0 }
+}
+
+// The point that's this share of the way along a bar, as the bar is drawn.
+pub fn point_on(report: Report, shape: Shape, bar: Size, share: F64) -> Point {
+  member = report.readings[bar].member
+  (from, to) = (shape.joints[member.from], shape.joints[member.to])
+  forward = direction(from, to)
+  upward = Point { x: -forward.y, y: forward.x } * if to.x < from.x { -1.0 } else { 1.0 }
+  (length, give) = (F64(member.bar.length), shape.gives[bar])
+  from + forward * ((length + give) * share) + upward * steel.bend(length, give, share)
+}
+
+// Each bar's tag, if it has one, from the most loaded to the least. `shape` is the frame once the
+// test has settled.
+pub fn lay_out(report: Report, shape: Shape, hook: Point, label_scale: F64) -> List<Tag?> {
+  // No tag covers another. The named bar has one, and no other covers any writing.
+  claim packing.are_apart(result)
+  claim result.size > 0 and result[0] is some(named) and named.bar == report.worst_index
+  claim every found in result {
+    if found is some(tag) and tag.bar != report.worst_index {
+      is_clear(tag, writing_on(shape, hook, label_scale))
+    }
+  }
+
+  writing = writing_on(shape, hook, label_scale)
+  packing.pack(hardest_first(report).map(bar => allowed(report, shape, bar, writing, label_scale)))
+}
+
+// The named bar's tag may cover some writing, if it has to.
+fn allowed(
+  report: Report,
+  shape: Shape,
+  bar: Size,
+  writing: [Area],
+  label_scale: F64,
+) -> List<Tag> {
+  claim every tag in result { tag.bar == bar }
+  claim if bar == report.worst_index {
+    result.size > 0
+  } else {
+    every tag in result { is_clear(tag, writing) }
+  }
+
+  all = places(report, shape, bar, label_scale)
+  clear = all.filter(tag => is_clear(tag, writing))
+  if clear.is_empty() and bar == report.worst_index { all } else { clear }
+}
+
+fn is_clear(tag: Tag, boxes: [Area]) -> Bool { boxes.all(box => not box.overlaps(tag.box)) }
+
+// The named bar is first, and bars that tie go by age.
+fn hardest_first(report: Report) -> List<Size> {
+  claim result.size > 0 and result[0] == report.worst_index
+
+  bars: List<Size> = List.filled_by(report.readings.size, bar => bar)
+  var order =
+    bars.filter(bar => bar != report.worst_index).sorted_by(bar => -report.readings[bar].share())
+  order.insert(0, report.worst_index)
+  order
+}
+
+// A hundredth of the bar apart, from its middle outward. Those that are partly out of the picture,
+// or over a joint's rim, come last.
+fn places(report: Report, shape: Shape, bar: Size, label_scale: F64) -> List<Tag> {
+  claim result.size > 0 and every tag in result { tag.bar == bar }
+
+  size = pill(report, bar)
+  rims = shape.joints.map(joint => box_around(joint, 26.0, 26.0, label_scale))
+  all = List.filled_by(101, step => {
+    share = 0.5 + F64(if step % 2 == 0 { -step / 2 } else { (step + 1) / 2 }) / 100.0
+    middle = point_on(report, shape, bar, share)
+    Tag {
+      bar,
+      share,
+      box: box_around(middle, size.width + outline, size.height + outline, label_scale),
+    }
+  })
+
+  all.sorted_by(tag => (not picture.usual.contains(tag.box), not is_clear(tag, rims)))
+}
+
+// The joints' letters, with room to grow when they're pointed at, and the hook point's words.
+fn writing_on(shape: Shape, hook: Point, label_scale: F64) -> List<Area> {
+  // The words' baseline is 30 units above the hook point, whatever their size.
+  words = hook + Point { y: (30.0 + 4.5 * label_scale) / units_per_meter }
+  letters = shape.joints.map(joint => box_around(joint, 16.0, 23.0, label_scale))
+  letters + [box_around(words, 96.0, 17.0, label_scale)]
+}
+
+fn box_around(middle: Point, width: F64, height: F64, label_scale: F64) -> Area {
+  half = Point { x: width, y: height } * (label_scale / units_per_meter / 2.0)
+  Area {
+    left: middle.x - half.x,
+    right: middle.x + half.x,
+    bottom: middle.y - half.y,
+    top: middle.y + half.y,
+  }
+}
