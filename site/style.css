@@ -70,6 +70,7 @@ html, body { background: var(--paper) }
 .tools button { flex: auto; padding-inline: 8px }
 
 .brief { grid-area: brief }
+.brief header { display: flex; align-items: center; justify-content: space-between; gap: 8px }
 .brief h2 { margin: 0; font-size: 1.5rem; font-weight: 800; letter-spacing: -0.02em }
 .brief p { margin: 2px 0 10px; color: var(--muted-foreground) }
 

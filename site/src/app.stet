@@ -9,6 +9,7 @@ import ./job { Job }
 import ./keys
 import ./load_test
 import ./odd_jobs
+import ./odd_picker { OddJobPicker }
 import ./results { Results }
 import ./scene { Scene }
 import ./tools { Tools }
@@ -74,7 +75,10 @@ view JobPicker() {
 
 view Brief() {
   <section class="brief">
-    <h2>{game.job.title}</h2>
+    <header>
+      <h2>{game.job.title}</h2>
+      if odd_jobs.number_of(game.job.id) is some(number) { <OddJobPicker open={number}/> }
+    </header>
     <p>{game.job.brief}</p>
     <dl class="facts">
       <div><dt>"Load"</dt><dd>"{game.job.weight.with_commas()} kg"</dd></div>

@@ -54,7 +54,9 @@ spec fn Area.has_inside(self, point: Point) -> Bool {
 
 // Two that only touch don't count.
 pub fn Area.overlaps(self, other: Area) -> Bool {
-  claim every point: Point { if @has_inside(point) and other.has_inside(point) { result } }
+  claim every point: Point {
+    if @has_inside(point) and other.has_inside(point) { result }
+  }
 
   @left < other.right and other.left < @right and @bottom < other.top and other.bottom < @top
 }

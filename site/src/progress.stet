@@ -63,7 +63,22 @@ pub fn Progress.standing(self, job: Job) -> Standing {
 }
 
 pub fn Progress.next_odd_job(self) -> odd_jobs.Number {
+  claim not @bests.has(odd_jobs.id(result))
+  claim every earlier: odd_jobs.Number { earlier >= result or @bests.has(odd_jobs.id(earlier)) }
+
   var number: odd_jobs.Number = 1
   while @bests.has(odd_jobs.id(number)) { number += 1 }
   number
+}
+
+// The odd jobs that can be picked while this one is open, in order.
+pub fn Progress.odd_jobs_on_offer(self, open: odd_jobs.Number) -> List<odd_jobs.Number> {
+  // Each is there once.
+  claim every i in 1..result.size { result[i - 1] < result[i] }
+  claim every number: odd_jobs.Number {
+    result.has(number) == (@bests.has(odd_jobs.id(number)) or number == @next_odd_job() or number == open)
+  }
+
+  finished = @bests.keys().filter_map(id => odd_jobs.number_of(id))
+  Set.of(finished + [@next_odd_job(), open]).keys().sorted()
 }
