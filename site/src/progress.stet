@@ -62,9 +62,13 @@ pub fn Progress.standing(self, job: Job) -> Standing {
   if best <= job.par() { :at_par } else { :done }
 }
 
+spec fn Progress.is_first_unfinished(self, number: odd_jobs.Number) -> Bool {
+  not @bests.has(odd_jobs.id(number))
+    and every earlier: odd_jobs.Number { earlier >= number or @bests.has(odd_jobs.id(earlier)) }
+}
+
 pub fn Progress.next_odd_job(self) -> odd_jobs.Number {
-  claim not @bests.has(odd_jobs.id(result))
-  claim every earlier: odd_jobs.Number { earlier >= result or @bests.has(odd_jobs.id(earlier)) }
+  claim @is_first_unfinished(result)
 
   var number: odd_jobs.Number = 1
   while @bests.has(odd_jobs.id(number)) { number += 1 }
@@ -76,7 +80,8 @@ pub fn Progress.odd_jobs_on_offer(self, open: odd_jobs.Number) -> List<odd_jobs.
   // Each is there once.
   claim every i in 1..result.size { result[i - 1] < result[i] }
   claim every number: odd_jobs.Number {
-    result.has(number) == (@bests.has(odd_jobs.id(number)) or number == @next_odd_job() or number == open)
+    result.has(number)
+      == (@bests.has(odd_jobs.id(number)) or @is_first_unfinished(number) or number == open)
   }
 
   finished = @bests.keys().filter_map(id => odd_jobs.number_of(id))
