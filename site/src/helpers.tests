@@ -1,6 +1,6 @@
 import random
-import ./bars { medium, slender, stout }
-import ./frame { Frame, Move, pair }
+import ./bars { Bar, medium, slender, stout }
+import ./frame { Frame, Move, Refusal, pair }
 import ./geometry { Area, Point }
 import ./lot { Lot, Obstacle }
 import ./triangle { Side }
@@ -66,3 +66,28 @@ pub fn random_crane(lot: Lot, seed: u16, most_pairs: PairCount) -> List<Move> {
 }
 
 expect random_crane(test_lot(), 1, 8).size == 8
+
+// A slow model of a change, from the ticket's words: the bars are listed in the order that they
+// were pinned, and the one at `place` is replaced or exchanged.
+pub fn rebarred(crane: [Move], place: Size, replacement: Bar) -> List<Move> {
+  var bars = crane.flat_map(move => [move.first.bar, move.second.bar])
+  if bars.find(replacement) is some(other) {
+    bars.swap(place, other)
+  } else {
+    bars[place] = replacement
+  }
+
+  List.filled_by(crane.size, i => {
+    pair(bars[2 * i], crane[i].first.joint, bars[2 * i + 1], crane[i].second.joint, crane[i].side)
+  })
+}
+
+// Pins the pairs one at a time, and gives the reason for the first that's refused.
+pub fn pinned_from_scratch(lot: Lot, crane: [Move]) -> (Frame, Refusal?) {
+  var frame = Frame(lot)
+  for move in crane {
+    frame.pin(move) catch reason { return (frame, reason) }
+  }
+
+  (frame, none)
+}
