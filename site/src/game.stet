@@ -127,6 +127,11 @@ pub fn swing(side: Side) {
   after_change()
 }
 
+pub fn take_down_pair() {
+  @history.change(edit @moves, it => _ = it.pop())
+  after_change()
+}
+
 pub fn start_over() {
   @history.change(edit @moves, it => it.clear())
   after_change()

@@ -15,6 +15,23 @@ test "undo returns a pair to the heap, and redo pins it again" {
   expect member_count(tab) == 2 and tab.is_disabled("Redo")
 }
 
+test "the newest pair can be taken down, which is saved, and is one step of undo" {
+  tab = open_tab("/")
+  expect tab.is_disabled("Take down a pair")
+  pin_mast(tab)
+  pin_jib(tab)
+  hold(tab, "6 m slender", "D")
+  tab.click("Take down a pair")
+  expect tab.texts(css(".joint")) == ["A", "B", "C"] and prompt(tab) == "Pick a bar from the heap."
+  tab.click("Undo")
+  expect member_count(tab) == 4
+  tab.click("Redo")
+  expect member_count(tab) == 2
+  tab.click("Take down a pair")
+  tab.reload()
+  expect member_count(tab) == 0 and tab.is_disabled("Take down a pair")
+}
+
 test "starting over can be undone" {
   tab = open_tab("/")
   pin_mast(tab)

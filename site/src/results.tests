@@ -213,7 +213,7 @@ test "a test from short of the hook point is only a trial" {
 }
 
 test "a report never outlasts the frame that it's about" {
-  step = each("Undo", "Start over", "Job 2: The Piano", "Joint A")
+  step = each("Undo", "Take down a pair", "Start over", "Job 2: The Piano", "Joint A")
   tab = open_tab("/")
   pin_mast(tab)
   pin_jib(tab)

@@ -10,6 +10,9 @@ pub view Tools() {
     <button disabled={not game.can_redo} on.click={game.redo()}>
       <Icon name={icons.redo_2}/>"Redo"
     </button>
+    <button disabled={game.frame.members.is_empty()} on.click={game.take_down_pair()}>
+      <Icon name={icons.minus}/>"Take down a pair"
+    </button>
     <button disabled={game.frame.members.is_empty()} on.click={game.start_over()}>
       <Icon name={icons.rotate_ccw}/>"Start over"
     </button>
