@@ -1,5 +1,5 @@
 import test_tabs { css, open_blank_tab, open_tab, wait }
-import ./playing { follow_hints, hold, member_count, pin, pin_jib, pin_mast, prompt }
+import ./playing { follow_hints, hold, member_count, pin, pin_jib, pin_mast, prompt, used_bars }
 
 with test_tabs
 
@@ -28,8 +28,7 @@ test "a pair swings up into a new joint, and its bars leave the heap" {
   // The anchors are 4 m apart, so the joint is 5 m along from A and the root of 24 above it.
   tab.click("Swing up")
   expect tab.attribute("Joint C", "transform") == "translate(440 -215.96)"
-  expect tab.is_disabled("7 m medium bar") and tab.is_disabled("5 m medium bar")
-  expect not tab.is_disabled("4 m medium bar")
+  expect used_bars(tab) == ["5 m medium BC", "7 m medium AC"]
   expect prompt(tab) == "Pick a bar from the heap."
 }
 

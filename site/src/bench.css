@@ -17,12 +17,14 @@
 .slot span, small { color: var(--muted-foreground) }
 small { font-size: 0.72rem }
 
+.status-lines { display: grid; gap: 6px }
 .prompt { margin: 0; font-size: 1rem; font-weight: 600 }
-.prompt.refusal { color: var(--push) }
+.outcome { margin: 0 }
+.refusal { color: var(--push); font-weight: 600 }
 
-.swings { display: grid; grid-template-columns: 1fr 1fr; gap: 8px }
+.swings, .change-buttons { display: grid; grid-template-columns: 1fr 1fr; gap: 8px }
 .swings div { display: grid; align-content: start; gap: 3px; text-align: center }
-.swings button:enabled { background: var(--held); color: var(--panel) }
+.swings button:enabled, .make:enabled { background: var(--held); color: var(--panel) }
 
 .load-test { min-height: 46px; font-size: 1rem; font-weight: 700 }
 .load-test:not(.primary) { border: 1px solid var(--border); background: var(--panel) }

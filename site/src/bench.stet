@@ -1,5 +1,7 @@
-// The panel for the pair in progress, which says what to do next.
+// The panel for the pair or the change in progress, which says what to do next.
 import icons { Icon }
+import ./bars { Bar }
+import ./change { Prospect }
 import ./draft { Draft, Slot, Swing }
 import ./foreman { Hint }
 import ./game
@@ -7,13 +9,26 @@ import ./triangle { Side }
 import ./words
 
 pub view Bench() {
-  <section class="bench sheet" aria-label="The next pair">
+  <section
+    class="bench sheet"
+    aria-label={if game.picks is none { "The next pair" } else { "The change" }}
+  >
     <div class="slots">
-      <SlotCard slot={game.draft.first}/>
-      <PairButtons/>
-      <SlotCard slot={game.draft.second}/>
+      if game.picks is some(picks) {
+        <PickCard bar={picks.bar}/>
+        <Icon name={icons.arrow_left_right}/>
+        <PickCard bar={picks.replacement}/>
+      } else {
+        <SlotCard slot={game.draft.first}/>
+        <PairButtons/>
+        <SlotCard slot={game.draft.second}/>
+      }
     </div>
-    <p class="prompt" class.refusal={is_refused()} role="status">{prompt()}</p>
+    <div class="status-lines" role="status">
+      <p class="prompt" class.refusal={is_refused()}>{prompt()}</p>
+      if game.prospect is some(prospect) { <Outcome prospect={prospect}/> }
+    </div>
+    if game.picks is not none { <ChangeButtons/> }
     if game.outlook is :meets(swings) {
       <div class="swings">
         for i, swing in swings { <SwingButton swing={swing} other={swings[1 - i]}/> }
@@ -22,7 +37,7 @@ pub view Bench() {
   </section>
   <button
     class="load-test"
-    class.primary={game.frame.hook_joint() is not none}
+    class.primary={game.frame.hook_joint() is not none and game.picks is none}
     disabled={game.frame.members.is_empty()}
     on.click={game.start_test()}
   >
@@ -54,6 +69,12 @@ fn hinted_swing(side: Side) -> Text {
 
 fn prompt() -> Text {
   if game.hint is some(hint) { return hint_text(hint) }
+  if game.change is some(chosen) { return words.what_changes(game.frame, chosen) }
+  if game.picks is some(picks) {
+    return "Pick a spare bar to replace {words.bar_in(game.frame, picks.bar)},"
+      + " or another bar of the crane to exchange it with."
+  }
+
   match game.outlook {
     :unfinished if game.draft == Draft {} and game.frame.hook_joint() is some(joint) =>
       "Joint {words.joint_name(joint)} is at the hook point. Will it take the load?"
@@ -112,5 +133,45 @@ view PairButtons() {
     >
       <Icon name={icons.x}/>
     </button>
+  </div>
+}
+
+view PickCard(bar: Bar?) {
+  <div class="slot" class.filled={bar is not none}>
+    if bar is some(picked) {
+      <b>{words.bar_name(picked)}</b>
+      if game.frame.member_of(picked) is some(member) {
+        <b>"bar {words.member_name(member)}"</b>
+      } else {
+        <b>"from the heap"</b>
+      }
+    } else {
+      <span>"Its replacement"</span>
+    }
+  </div>
+}
+
+view Outcome(prospect: Prospect) {
+  frame = prospect.frame
+
+  if prospect.snag is some(snag) {
+    <p class="outcome refusal">{words.stopped_at(frame, snag)}</p>
+  } else {
+    nearest = frame.nearest_to_hook()
+    <p class="outcome">
+      "Nearest joint, {words.joint_name(nearest)}: "
+      <b>{words.nearness(frame, frame.joints[nearest])}</b>
+    </p>
+  }
+}
+
+view ChangeButtons() {
+  live is_ready = game.prospect is some(prospect) and prospect.snag is none
+
+  <div class="change-buttons">
+    <button class="make" disabled={not @is_ready} on.click={game.make_change()}>
+      "Make the change"
+    </button>
+    <button on.click={game.put_down()}>"Cancel"</button>
   </div>
 }

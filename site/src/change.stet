@@ -7,6 +7,16 @@ import ./lot { Lot }
 // The two bars trade places. If the replacement is spare, its place is in the heap.
 pub data Change { bar: Bar, replacement: Bar }
 
+// A change that the player is putting together.
+pub data Picks { bar: Bar, replacement: Bar? = none }
+
+pub fn Picks.change(self) -> Change? { Change { bar: @bar, replacement: try @replacement } }
+
+// Picking the first bar again drops the change, and any other is tried as the replacement.
+pub fn Picks.then(self, next: Bar) -> Picks? {
+  if next == @bar { none } else { Picks { bar: @bar, replacement: next } }
+}
+
 // The first pair that couldn't be pinned, and why.
 pub data Snag { move: Move, reason: Refusal }
 

@@ -129,6 +129,20 @@ pub fn Frame.is_spare(self, bar: Bar) -> Bool {
 
 pub fn Frame.spare_bars(self) -> List<Bar> { @lot.heap.filter(bar => @is_spare(bar)) }
 
+// Where a bar stands in the frame, if it does.
+pub fn Frame.member_of(self, bar: Bar) -> Member? {
+  @members.first_where(member => member.bar == bar)
+}
+
+pub fn Frame.nearest_to_hook(self) -> Size {
+  var nearest: Size = 0
+  for joint, at in @joints {
+    if distance(at, @lot.hook) < distance(@joints[nearest], @lot.hook) { nearest = joint }
+  }
+
+  nearest
+}
+
 // The joint that has reached the hook point, if one has.
 pub fn Frame.hook_joint(self) -> Size? { @joints.find_where(joint => @lot.is_at_hook(joint)) }
 

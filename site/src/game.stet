@@ -3,6 +3,7 @@ import storage
 import extra/undo { History }
 import ./bars { Bar }
 import ./catalog
+import ./change { Picks }
 import ./draft { Choice, Draft }
 import ./foreman { Hint }
 import ./frame { Frame, Move }
@@ -23,6 +24,7 @@ live saved = storage.slot(
 
 pub var job: Job = catalog.find(@saved.value.last_job) else catalog.jobs[0]
 pub var draft = Draft {}
+pub var picks: Picks? = none
 var moves: List<Move> = saved_moves()
 var history = history_of(@moves)
 
@@ -36,6 +38,8 @@ pub var strain = 0.0
 pub live achieved = @saved.value
 pub live frame = Frame.built(@job.lot, @moves)
 pub live outlook = @draft.outlook(@frame)
+pub live change = @picks?.change()
+pub live prospect = @change.map(it => it.prospect(@job.lot, @moves))
 pub live report = if @is_testing { @job.load(@frame) } else { none }
 pub live is_lifting = @report is some(report) and report.finishes(@frame)
 pub live can_undo = @history.can_undo()
@@ -46,6 +50,11 @@ tested claim @frame.lot == @job.lot and @frame.pair_count() == @moves.size
 
 tested claim if @report is some(report) {
   report.weight == @job.weight and report.readings.map(reading => reading.member) == @frame.members
+}
+
+// A change in hand is of a bar that's in the crane, and never goes with a pair or a load.
+tested claim if @picks is some(picks) {
+  @frame.member_of(picks.bar) is not none and @draft == Draft {} and not @is_testing
 }
 
 // Leaves out any moves that the rules no longer allow.
@@ -88,16 +97,37 @@ pub fn open_next() {
 }
 
 pub fn choose(choice: Choice) {
+  if choice is :bar(bar) and (@picks is not none or not @frame.is_spare(bar)) {
+    pick_for_change(bar)
+    return
+  }
+
+  turn_to_pair()
+  @draft.choose(choice)
+}
+
+fn pick_for_change(bar: Bar) {
+  next = if @picks is some(picks) { picks.then(bar) } else { some(Picks { bar }) }
+  put_down()
+  @picks = next
+}
+
+pub fn is_picked(bar: Bar) -> Bool {
+  @draft.has(:bar(bar))
+    or (@picks is some(picks) and (picks.bar == bar or picks.replacement == bar))
+}
+
+// Leaves all but the pair in hand.
+fn turn_to_pair() {
   end_test()
   @hint = none
-  @draft.choose(choice)
+  @picks = none
 }
 
 pub fn place(bar: Bar, joint: Size) {
   // The frame may have been changed, by a key or by another tab, while the bar was being carried.
   if not @frame.is_spare(bar) { return }
-  end_test()
-  @hint = none
+  turn_to_pair()
   @draft.place(bar, joint)
 }
 
@@ -107,10 +137,9 @@ pub fn swap_bars() {
   @draft.swap_bars()
 }
 
-// Lets go of the pair in hand, and takes off any load.
+// Lets go of the pair or the change in hand, and takes off any load.
 pub fn put_down() {
-  end_test()
-  @hint = none
+  turn_to_pair()
   @draft = Draft {}
 }
 
@@ -124,6 +153,13 @@ pub fn swing(side: Side) {
   move = @draft.move(side) else return
   _ = @frame.check(move) catch _ { return }
   @history.change(edit @moves, it => it.push(move))
+  after_change()
+}
+
+pub fn make_change() {
+  chosen = @change else return
+  lot = @job.lot
+  @history.change(edit @moves, it => chosen.make(lot, edit it)) catch _ { return }
   after_change()
 }
 

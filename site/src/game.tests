@@ -1,5 +1,7 @@
 import test_tabs { css, open_tab, wait }
-import ./playing { follow_hints, hold, member_count, pin_jib, pin_mast, pin_weak_crane, prompt }
+import ./playing {
+  follow_hints, hold, member_count, pin_jib, pin_mast, pin_weak_crane, prompt, used_bars,
+}
 
 with test_tabs
 
@@ -9,7 +11,7 @@ test "undo returns a pair to the heap, and redo pins it again" {
   pin_mast(tab)
   hold(tab, "8 m stout", "C")
   tab.click("Undo")
-  expect member_count(tab) == 0 and not tab.is_disabled("7 m medium bar")
+  expect member_count(tab) == 0 and used_bars(tab).is_empty()
   expect prompt(tab) == "Pick a bar from the heap."
   tab.click("Redo")
   expect member_count(tab) == 2 and tab.is_disabled("Redo")

@@ -63,7 +63,9 @@ fn on_screen(event: PointerEvent) -> Point { Point { x: event.client_x, y: event
 
 pub fn grab(bar: Bar, event: PointerEvent) {
   @has_dragged = false
-  if event.button == 0 and not event.touch { @press = Press { bar, start: on_screen(event) } }
+  if event.button == 0 and not event.touch and game.frame.is_spare(bar) {
+    @press = Press { bar, start: on_screen(event) }
+  }
 }
 
 pub fn drag(event: PointerEvent) {

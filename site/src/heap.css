@@ -15,8 +15,9 @@ button {
   user-select: none;
 }
 
-button:enabled:hover { border-color: var(--held) }
-button:disabled { border-style: dashed; background: none; opacity: 0.35 }
+.used { border: 1px dashed var(--input); background: none; color: var(--muted-foreground) }
+.name { color: var(--ink); font-weight: 800; line-height: 12px }
+button:hover { border-color: var(--held) }
 
 button[aria-pressed="true"] {
   --paint: var(--held-paint);

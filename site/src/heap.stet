@@ -1,4 +1,5 @@
-// The heap of bars. A bar that's been used leaves its place empty, so the others don't move.
+// The heap of bars. A bar that's been used leaves its place empty, so the others don't move, and
+// the place shows its name in the crane.
 import ./bars { Bar }
 import ./game
 import ./hand
@@ -22,11 +23,13 @@ pub view Heap() {
 }
 
 view HeapBar(bar: Bar) {
+  live name = game.frame.member_of(bar).map(member => words.member_name(member))
+
   <button
     class="plain"
-    aria-label="{words.bar_name(bar)} bar"
-    aria-pressed={game.draft.has(:bar(bar))}
-    disabled={not game.frame.is_spare(bar)}
+    class.used={@name is not none}
+    aria-label="{words.bar_name(bar)} bar{@name.map(it => ", in the crane as {it}") else ""}"
+    aria-pressed={game.is_picked(bar)}
     on.click={hand.click(bar, event)}
     on.pointerenter={hand.hover(:bar(bar), event)}
     on.pointerleave={hand.leave()}
@@ -36,7 +39,13 @@ view HeapBar(bar: Bar) {
     on.pointercancel={hand.let_go()}
   >
     <span><b>"{bar.length} m"</b> " {bar.gauge.name}"</span>
-    <svg viewBox="-10 -12 {units(9.0) + 20.0} 24" aria-hidden="true"><steel.Shape bar={bar}/></svg>
+    if @name is some(name) {
+      <b class="name">{name}</b>
+    } else {
+      <svg viewBox="-10 -12 {units(9.0) + 20.0} 24" aria-hidden="true">
+        <steel.Shape bar={bar}/>
+      </svg>
+    }
     <small><span class="wide-only">"push "</span>"≤ {words.kilograms(bar.push_limit())}"</small>
   </button>
 }

@@ -9,7 +9,11 @@ pub const commands: List<Command<Action>> = [
   Command { id: Action.load_test, label: "Load test", keys: "t" },
   Command { id: Action.hint, label: "Hint", keys: "h" },
   Command { id: Action.swap, label: "Swap the two bars", keys: "s" },
-  Command { id: Action.put_down, label: "Put the pair down, or end the test", keys: "escape" },
+  Command {
+    id: Action.put_down,
+    label: "Drop the pair or change, or end the test",
+    keys: "escape",
+  },
   Command { id: Action.undo, label: "Undo", keys: "mod+z" },
   Command { id: Action.redo, label: "Redo", keys: "mod+shift+z" },
 ]

@@ -1,6 +1,6 @@
 // Steps that the page tests share.
 import json
-import test_tabs { BrowserTab, css, open_blank_tab }
+import test_tabs { BrowserTab, css, open_blank_tab, open_tab }
 import ./frame { Move }
 import ./job { Job }
 import ./progress { Progress }
@@ -56,3 +56,43 @@ pub fn follow_hints(tab: BrowserTab) {
 }
 
 pub fn member_count(tab: BrowserTab) -> Int { tab.count(css(".member")) }
+
+// The heap's empty places, each as its bar and the name that it shows.
+pub fn used_bars(tab: BrowserTab) -> List<Text> {
+  (bars, names) = (tab.texts(css(".used > span")), tab.texts(css(".used .name")))
+  List.filled_by(bars.size, i => "{bars[i]} {names[i]}")
+}
+
+// A bar of the crane, by its place in the heap.
+pub fn place_of(name: Str) -> Text { css(".used[aria-label$=\" {name}\"]") }
+
+pub fn outcome(tab: BrowserTab) -> Text { tab.texts(css(".outcome")).join("") }
+
+// Where a joint is drawn, in meters.
+pub fn joint_at(tab: BrowserTab, target: Str) -> Text {
+  place = tab.attribute(target, "transform") else ""
+  [x, y] = place.split_in(ascii_set(" ()")).filter_map(part => part.to_float()) else {
+    panic("it has no place")
+  }
+
+  "({(x / 40.0).to_fixed(2)}, {(y / -40.0).to_fixed(2)})"
+}
+
+// Where all the crane's joints are drawn.
+pub fn joints(tab: BrowserTab) -> List<Text> {
+  tab.texts(css(".joint")).map(letter => tab.attribute("Joint {letter}", "transform") else "")
+}
+
+// Runs the load test, and gives its headline, its named bar and that bar's percentage.
+pub fn load_test(tab: BrowserTab) -> Text {
+  tab.click("Load test")
+  (headline, cells) = (tab.texts(css(".verdict h3"))[0], tab.texts(css(".readings td b")))
+  "{headline} | {cells[0]} {cells[1]}"
+}
+
+pub fn build_by_hints(job_button: Str) -> BrowserTab {
+  tab = open_tab("/")
+  tab.click(job_button)
+  follow_hints(tab)
+  tab
+}

@@ -6,7 +6,7 @@ import ./frame { Frame, Member, pair }
 import ./helpers { PairCount, random_crane }
 import ./load_test { Reading }
 import ./odd_jobs
-import ./playing { JobIndex, hold, open_on, open_with, prompt }
+import ./playing { JobIndex, hold, open_on, open_with, prompt, used_bars }
 import ./progress { Progress }
 import ./tags
 
@@ -24,7 +24,7 @@ fn drawn_at(point: Point) -> Text {
   "translate({(40.0 * point.x).round_to(2)} {(-40.0 * point.y).round_to(2)})"
 }
 
-test "any crane is drawn as it stands, and the heap offers just the other bars" (
+test "any crane is drawn as it stands, and the heap names just its bars" (
   index: JobIndex,
   seed: u16,
   pairs: PairCount,
@@ -44,10 +44,11 @@ test "any crane is drawn as it stands, and the heap offers just the other bars" 
     expect tab.attribute(css("{drawn} .paint"), "d") == "M0 0H{40 * member.bar.length}"
   }
 
-  for bar in job.lot.heap {
-    is_used = frame.members.any(member => member.bar == bar)
-    expect tab.is_disabled("{bar.length} m {bar.gauge.name} bar") == is_used
-  }
+  expect tab.count(css(".bars button")) == job.lot.heap.size
+  expect used_bars(tab) == job.lot.heap.filter_map(bar => {
+    member = try frame.members.first_where(it => it.bar == bar)
+    "{bar.length} m {bar.gauge.name} {name_of(member)}"
+  })
 }
 
 test "any crane's load test shows its own forces, and names its worst bar" (

@@ -1,5 +1,6 @@
 // How the page names things, and what it says when it refuses a pair.
 import ./bars { Bar }
+import ./change { Change, Snag }
 import ./draft { Draft, Swing }
 import ./frame { Frame, Member, Refusal }
 import ./geometry { Point, distance }
@@ -71,4 +72,22 @@ pub fn prompt(draft: Draft) -> Text {
 
   if draft.first.bar is none and draft.second.bar is none { return "Pick a bar from the heap." }
   "Pick another bar, to swing and meet it."
+}
+
+// A bar of the crane is known by its place too, as in "BD (8 m medium)".
+pub fn bar_in(frame: Frame, bar: Bar) -> Text {
+  member = frame.member_of(bar) else return "the {bar_name(bar)} bar"
+  "{member_name(member)} ({bar_name(bar)})"
+}
+
+pub fn what_changes(frame: Frame, change: Change) -> Text {
+  (first, second) = (bar_in(frame, change.bar), bar_in(frame, change.replacement))
+  if frame.is_spare(change.replacement) { return "{first} would be replaced by {second}." }
+  "{first} and {second} would exchange places."
+}
+
+// `frame` is all that could be pinned before the snag.
+pub fn stopped_at(frame: Frame, snag: Snag) -> Text {
+  why = if snag.reason is :misfit(reason) { misfit(reason) } else { "{refusal(snag.reason)}." }
+  "Joint {joint_name(frame.joints.size)} couldn't be pinned. {why}"
 }

@@ -1,0 +1,151 @@
+// Changing a bar, with each one picked by its place in the heap.
+import test_tabs { BrowserTab, css, open_tab, wait }
+import ./catalog { jobs }
+import ./playing {
+  build_by_hints, hold, joint_at, joints, load_test, member_count, open_on, outcome, pin, place_of,
+  prompt, used_bars,
+}
+
+with test_tabs
+
+fn open_piano() -> BrowserTab { open_on(jobs[1], jobs[1].plan) }
+
+fn shorten_bd(tab: BrowserTab) {
+  tab.click(place_of("BD"))
+  tab.click("7 m medium bar")
+}
+
+test "a shorter bar moves its joint and later ones, and the change is saved" {
+  tab = build_by_hints("Job 2: The Piano")
+  before = joints(tab)
+  expect joint_at(tab, "Joint D") == "(9.14, 8.42)" and joint_at(tab, "Joint E") == "(16.09, 9.29)"
+  tab.click("8 m medium bar, in the crane as BD")
+  expect prompt(tab).starts_with("Pick a spare bar to replace BD (8 m medium),")
+  expect tab.is_disabled("Make the change")
+  tab.click("7 m medium bar")
+  expect prompt(tab) == "BD (8 m medium) would be replaced by the 7 m medium bar."
+  expect tab.texts(css(".slot b")) == ["8 m medium", "bar BD", "7 m medium", "from the heap"]
+  expect tab.texts(css(".bars [aria-pressed=true] > span")) == ["7 m medium", "8 m medium"]
+  expect outcome(tab) == "Nearest joint, E: 2.0 m from the hook point"
+  expect joints(tab) == before
+
+  tab.click("Make the change")
+  tab.reload()
+  expect joints(tab)[..3] == before[..3]
+  expect joint_at(tab, "Joint D") == "(8.29, 7.49)" and joint_at(tab, "Joint E") == "(14.63, 10.48)"
+  expect load_test(tab) == "It holds so far | CE 34%"
+  expect tab.texts(css(".verdict .muted"))[0].starts_with("This was a trial from joint E.")
+
+  // The change is no longer a step of its own.
+  tab.click("Undo")
+  expect member_count(tab) == 4 and used_bars(tab).has("7 m medium BD")
+}
+
+test "taking down a pair leaves a changed bar, and each is one step of undo" {
+  tab = build_by_hints("Job 2: The Piano")
+  shorten_bd(tab)
+  tab.click("Make the change")
+  tab.click("Take down a pair")
+  expect used_bars(tab) == ["4 m medium CD", "6 m stout BC", "7 m medium BD", "9 m stout AC"]
+  expect load_test(tab) == "It holds so far | BD 28%"
+  expect tab.texts(css(".verdict .muted"))[0].starts_with("This was a trial from joint D.")
+  tab.click("Undo")
+  expect joint_at(tab, "Joint E") == "(14.63, 10.48)"
+  tab.click("Undo")
+  expect used_bars(tab).has("8 m medium BD")
+  expect prompt(tab).starts_with("Joint E is at the hook point.")
+}
+
+fn expect_refused(tab: BrowserTab, target: Str, joint: Str, reason: Str) {
+  tab.click(target)
+  expect outcome(tab) == "Joint {joint} couldn't be pinned. {reason}"
+  expect tab.is_disabled("Make the change")
+}
+
+test "a refused change names its joint and its reason, and changes nothing" {
+  tab = build_by_hints("Job 2: The Piano")
+  before = (joints(tab), used_bars(tab), tab.stored(:local, "progress"))
+  tab.click(place_of("BC"))
+  gap = "These bars can't meet. The long one overshoots, leaving a gap of 1.00 m."
+  expect_refused(tab, "4 m slender bar", "C", gap)
+  flat = "These bars meet only in a straight line, or very nearly, which wouldn't be rigid."
+  expect_refused(tab, "5 m medium bar", "C", flat)
+  tab.click("Cancel")
+
+  tab.click(place_of("AC"))
+  expect_refused(tab, "4 m slender bar", "E", "Off the site.")
+  expect_refused(tab, place_of("CD"), "D", "Below the street.")
+  expect prompt(tab) == "AC (9 m stout) and CD (4 m medium) would exchange places."
+  tab.press("escape")
+  expect (joints(tab), used_bars(tab), tab.stored(:local, "progress")) == before
+  tab.click("Undo")
+  expect joints(tab) == before.0[..4]
+}
+
+test "a change is dropped by its first bar, by a joint, and by all that puts down a pair" {
+  step = each(
+    "8 m medium bar, in the crane as BD",
+    "Cancel",
+    "Joint C",
+    "Load test",
+    "Hint",
+    "Undo",
+    "Take down a pair",
+    "Start over",
+    "Job 1: Over the Shed",
+  )
+
+  tab = open_piano()
+  shorten_bd(tab)
+  expect tab.is_enabled("Make the change")
+  tab.click(step)
+  expect not tab.is_visible("Make the change") and tab.count(css(".bars [aria-pressed=true]")) == 0
+  if step == "Joint C" { expect prompt(tab) == "Pick a bar to pin to joint C." }
+  tab.click("Job 2: The Piano")
+  expect tab.is_visible("7 m medium bar")
+}
+
+test "picking a bar of the crane ends a load test, and puts down a pair" {
+  tab = open_piano()
+  tab.click("Load test")
+  tab.click(place_of("BD"))
+  expect tab.count(css(".results, .tag")) == 0 and tab.is_visible("Cancel")
+  tab.click("Cancel")
+
+  hold(tab, "5 m medium", "A")
+  tab.click(place_of("BD"))
+  expect tab.count(css(".loose")) == 0 and tab.texts(css(".slot b")) == ["8 m medium", "bar BD"]
+}
+
+test "an empty place can't be dragged, and a bar that's dragged to a joint drops the change" {
+  tab = open_piano()
+  tab.hover(place_of("BD"))
+  tab.pointer_down()
+  tab.point_at("Joint A", 40.0, 40.0)
+  expect tab.count(css(".carried")) == 0
+  tab.pointer_up()
+
+  shorten_bd(tab)
+  tab.drag("5 m medium bar", "Joint A")
+  expect tab.texts(css(".slot b")) == ["5 m medium", "on joint A"] and not tab.is_visible("Cancel")
+}
+
+test "of two tabs that each have a change in hand, the first to make it drops the other's" {
+  one = open_piano()
+  other = open_tab("/")
+  shorten_bd(one)
+  other.click(place_of("DE"))
+  other.click("7 m medium bar")
+  one.click("Make the change")
+  wait(1s)
+  expect not other.is_visible("Make the change") and used_bars(other) == used_bars(one)
+  expect used_bars(other).has("7 m medium BD")
+}
+
+test "the nearest joint needn't be the newest" {
+  tab = open_piano()
+  pin(tab, "4 m slender", "A", "5 m slender", "B", "Swing up")
+  tab.click(place_of("AF"))
+  tab.click("5 m medium bar")
+  expect outcome(tab) == "Nearest joint, E: At the hook point"
+}
