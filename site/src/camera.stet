@@ -1,4 +1,5 @@
 // How much of the street the picture shows, and how large its labels are.
+import ./frame { Arm }
 import ./game
 import ./geometry { Point }
 import ./picture
@@ -10,11 +11,18 @@ pub live shown = picture.around(gap_ends())
 // A smaller picture has larger labels. The style sheets read this as --label-scale.
 pub var label_scale = scale_for_window()
 
-// The two ends of the pair in hand, if it makes no triangle.
+// The two ends of the pair in hand, or of the one that stops a change, if it makes no triangle.
 pub fn gap_ends() -> List<Point> {
+  if game.prospect is some(prospect) and prospect.snag is some(snag) and snag.reason is :misfit(_) {
+    return ends_of(snag.move.first, snag.move.second, prospect.frame.joints)
+  }
+
   if game.outlook is not :misfit(_) { return [] }
   (some(first), some(second)) = (game.draft.first.arm(), game.draft.second.arm()) else return []
-  joints = game.frame.joints
+  ends_of(first, second, game.frame.joints)
+}
+
+fn ends_of(first: Arm, second: Arm, joints: [Point]) -> List<Point> {
   poses.nearest_ends(joints[first.joint], first.bar.length, joints[second.joint], second.bar.length)
 }
 

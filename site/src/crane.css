@@ -3,6 +3,12 @@
 .pull { --paint: color-mix(in oklab, #0b5fe6 calc(50% + var(--share) / 2), white) }
 .idle { --paint: #c5c9cf }
 
+.picked { --paint: var(--held-paint) }
+
+/* The crane as it stands shows faintly under a change. */
+.faded:not(:focus-visible) { opacity: 0.28 }
+.joint.faded:not(:focus-visible) { opacity: 0.6 }
+
 .joint { cursor: pointer; outline: none }
 .touch { fill: transparent }
 

@@ -17,6 +17,8 @@ pub view Members(frame: Frame, shape: sag.Shape) {
     reading = game.report.map(report => report.readings[i])
     <g
       class="member {reading.map(it => verdict.sense(it.force)) else "unloaded"}"
+      class.picked={game.is_picked(member.bar)}
+      class.faded={game.prospect is not none}
       style.--share="{min(reading?.percent() else 0, 100)}%"
       data-name={words.member_name(member)}
     >
@@ -40,6 +42,7 @@ pub view Joints(joints: List<Point>, targets: List<Point>) {
     <g
       class="joint"
       class.made={joint >= anchor_count}
+      class.faded={game.prospect is some(prospect) and prospect.frame.joints.get(joint) != at}
       transform={moved_to(at)}
       role="button"
       tabindex="0"

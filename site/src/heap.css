@@ -4,6 +4,7 @@ h3 { margin: 0 0 4px; font-size: 0.85rem }
 
 button {
   display: grid;
+  grid-template-columns: 1fr;
   gap: 1px;
   font-size: 0.82rem;
   padding: 5px 7px;
@@ -21,7 +22,7 @@ button:hover { border-color: var(--held) }
 
 button[aria-pressed="true"] {
   --paint: var(--held-paint);
-  border-color: var(--held);
+  border: 1px solid var(--held);
   background: color-mix(in srgb, var(--held) 12%, var(--panel));
   box-shadow: 0 0 0 1px var(--held);
 }

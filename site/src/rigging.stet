@@ -56,7 +56,7 @@ view Target(swing: Swing, pins: (Point, Point), targets: List<Point>) {
   <g class="swing" class.refused={swing.refusal is not none} aria-hidden="true">
     <path class="outline" d={picture.path([pins.0, swing.tip, pins.1])}/>
     if swing.refusal is some(reason) {
-      <path class="cross" transform={moved_to(swing.tip)} d="M-7-7L7 7M7-7L-7 7"/>
+      <Cross at={swing.tip}/>
       if bounds.has(swing.tip) { <Label at={swing.tip} text={words.refusal(reason)}/> }
     } else {
       <g
@@ -93,8 +93,12 @@ pub view Gap(reason: Misfit) {
   </g>
 }
 
+pub view Cross(at: Point) {
+  <path class="cross" transform={moved_to(at)} d="M-7-7L7 7M7-7L-7 7"/>
+}
+
 // It's kept inside the picture, even when what it's about is not.
-view Label(at: Point, text: Str) {
+pub view Label(at: Point, text: Str) {
   <text class="label" x={units(at.x.clamp(2.5, 21.5))} y={units(-(at.y + 0.55).clamp(-0.7, 14.6))}>
     {text}
   </text>

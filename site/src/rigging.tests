@@ -6,33 +6,11 @@ import ./draft { Draft }
 import ./frame { Frame, Move, pair }
 import ./helpers { PairCount, random_crane }
 import ./job { Job }
-import ./playing { JobIndex, Width, hold, open_on }
+import ./playing { JobIndex, Width, expect_gap_in_view, hold, open_on }
 import ./triangle { Misfit }
 import ./words { bar_name, joint_name }
 
 with test_tabs
-
-fn holds(outer: BoundingBox, inner: BoundingBox) -> Bool {
-  outer.x <= inner.x
-    and outer.y <= inner.y
-    and inner.x + inner.width <= outer.x + outer.width
-    and inner.y + inner.height <= outer.y + outer.height
-}
-
-// How far apart two boxes are at their closest.
-fn space_between(a: BoundingBox, b: BoundingBox) -> F64 {
-  across = max(a.x - b.x - b.width, b.x - a.x - a.width)
-  down = max(a.y - b.y - b.height, b.y - a.y - a.height)
-  max(across, down)
-}
-
-fn expect_gap_in_view(tab: BrowserTab) {
-  (scene, label) = (tab.bounding_box(css("#scene")), tab.bounding_box(css(".gap text")))
-  ends = tab.bounding_boxes(css(".gap circle"))
-  expect ends.size == 2 and holds(scene, label)
-  for end in ends { expect holds(scene, end) and not label.overlaps(end) }
-  expect space_between(label, tab.bounding_box(css(".gap path"))) < label.height
-}
 
 // Where some of the picture's parts are, from its own corner.
 fn layout(tab: BrowserTab) -> List<BoundingBox> {

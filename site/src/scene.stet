@@ -4,6 +4,7 @@ import ./crane
 import ./game
 import ./geometry { Point }
 import ./loading
+import ./new_shape
 import ./picture
 import ./preview { Preview }
 import ./rigging
@@ -33,11 +34,16 @@ pub view Scene() {
     <Scenery lot={game.job.lot} shown={camera.shown}/>
     <crane.Members frame={game.frame} shape={@shape}/>
     <loading.Load joints={@shape.joints}/>
+    if game.prospect is some(prospect) { <new_shape.Bars prospect={prospect}/> }
     <rigging.LooseBars/>
     <rigging.Swings targets={targets()}/>
     <Preview/>
     <crane.Joints joints={@shape.joints} targets={targets()}/>
-    // This comes after the joints, which could otherwise hide it.
+    // These come after the joints, which could otherwise hide them.
+    if game.prospect is some(prospect) {
+      <new_shape.Joints frame={prospect.frame}/>
+      if prospect.snag is some(snag) { <new_shape.Reason frame={prospect.frame} snag={snag}/> }
+    }
     if game.outlook is :misfit(reason) { <rigging.Gap reason={reason}/> }
     if game.report is some(report) {
       <loading.Tags report={report} shape={@shape}/>
