@@ -1,4 +1,4 @@
-// Changing a bar, with each one picked by its place in the heap.
+// Changing a bar in a standing crane, from the first pick to Undo.
 import test_tabs { BrowserTab, css, open_tab, wait }
 import ./catalog { jobs }
 import ./playing {
@@ -148,4 +148,19 @@ test "the nearest joint needn't be the newest" {
   tab.click(place_of("AF"))
   tab.click("5 m medium bar")
   expect outcome(tab) == "Nearest joint, E: At the hook point"
+}
+
+test "an exchange of equal lengths moves no joint, and is one step of undo and redo" {
+  tab = build_by_hints("Job 2: The Piano")
+  before = joints(tab)
+  tab.click("Bar BC (6 m stout)")
+  tab.click("Bar CE (6 m medium)")
+  expect prompt(tab) == "BC (6 m stout) and CE (6 m medium) would exchange places."
+  tab.click("Make the change")
+  expect joints(tab) == before and load_test(tab) == "Bar BC buckles | BC 120%"
+  expect tab.has_text(css(".verdict"), "Its push of 1,995 kg is 120% of the 1,666 kg it can take.")
+  tab.click("Undo")
+  expect load_test(tab) == "It holds! | CE 37%"
+  tab.click("Redo")
+  expect load_test(tab) == "Bar BC buckles | BC 120%"
 }

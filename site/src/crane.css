@@ -3,7 +3,15 @@
 .pull { --paint: color-mix(in oklab, #0b5fe6 calc(50% + var(--share) / 2), white) }
 .idle { --paint: #c5c9cf }
 
-.picked { --paint: var(--held-paint) }
+.member { cursor: pointer; outline: none }
+.member[aria-pressed="true"] { --paint: var(--held-paint) }
+
+.glow { stroke: var(--held); stroke-width: 28; opacity: 0; pointer-events: none }
+.member:focus-visible .glow { stroke: var(--pull); opacity: 0.6 }
+
+@media (hover: hover) {
+  .member:hover .glow { opacity: 0.3 }
+}
 
 /* The crane as it stands shows faintly under a change. */
 .faded:not(:focus-visible) { opacity: 0.28 }

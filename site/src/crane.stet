@@ -1,4 +1,5 @@
-// The frame as it stands: its bars, and the joints that more can be pinned to.
+// The frame as it stands: its bars, which can be picked for a change, and the joints that more can
+// be pinned to.
 import ./frame { Frame, anchor_count }
 import ./game
 import ./geometry { Point }
@@ -17,11 +18,18 @@ pub view Members(frame: Frame, shape: sag.Shape) {
     reading = game.report.map(report => report.readings[i])
     <g
       class="member {reading.map(it => verdict.sense(it.force)) else "unloaded"}"
-      class.picked={game.is_picked(member.bar)}
       class.faded={game.prospect is not none}
       style.--share="{min(reading?.percent() else 0, 100)}%"
       data-name={words.member_name(member)}
+      role="button"
+      tabindex="0"
+      aria-label="Bar {words.bar_in(frame, member.bar)}"
+      aria-pressed={game.is_picked(member.bar)}
+      on.click={game.choose(:bar(member.bar))}
+      on.keydown.enter={game.choose(:bar(member.bar))}
+      on.keydown.space.prevent={game.choose(:bar(member.bar))}
     >
+      <path class="glow" d={picture.path([pin, shape.joints[member.to]])}/>
       <steel.Pinned
         pin={pin}
         heading={shape.joints[member.to] - pin}

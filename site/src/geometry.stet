@@ -33,6 +33,13 @@ pub fn direction(from: Point, to: Point) -> Point { (to - from) / distance(from,
 
 pub fn midpoint(a: Point, b: Point) -> Point { (a + b) / 2.0 }
 
+// How far a point is from the straight line between `a` and `b`, which have to be apart.
+pub fn distance_to_line(point: Point, a: Point, b: Point) -> F64 {
+  (forward, step) = (direction(a, b), point - a)
+  along = (step.x * forward.x + step.y * forward.y).clamp(0.0, distance(a, b))
+  distance(point, a + forward * along)
+}
+
 // This is positive if `b` points to the left of `a`, and zero if they're in line.
 pub fn cross(a: Point, b: Point) -> F64 { a.x * b.y - a.y * b.x }
 

@@ -50,3 +50,10 @@ test "anywhere on the lot, a line crosses an area just when a walk along it step
     expect area.is_crossed(at(ax, ay), at(bx, by)) == is_ever_inside
   }
 }
+
+test "the distance to a line is to its nearest point, which may be an end" {
+  (a, b) = (Point { x: 1.0, y: 1.0 }, Point { x: 5.0, y: 1.0 })
+  expect distance_to_line(Point { x: 2.0, y: 3.0 }, a, b) == 2.0
+  expect distance_to_line(Point { x: 8.0, y: 5.0 }, a, b) == 5.0
+  expect distance_to_line(Point { x: 0.0, y: 1.0 }, a, b) == 1.0
+}

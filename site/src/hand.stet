@@ -61,6 +61,15 @@ pub fn leave() { @hovered = none }
 
 fn on_screen(event: PointerEvent) -> Point { Point { x: event.client_x, y: event.client_y } }
 
+pub fn on_lot(event: PointerEvent) -> Point? {
+  scene = try page.rect("#scene")
+  picture.point_at(
+    camera.shown,
+    (event.client_x - scene.x) / scene.width,
+    (event.client_y - scene.y) / scene.height,
+  )
+}
+
 pub fn grab(bar: Bar, event: PointerEvent) {
   @has_dragged = false
   if event.button == 0 and not event.touch and game.frame.is_spare(bar) {
@@ -71,12 +80,7 @@ pub fn grab(bar: Bar, event: PointerEvent) {
 pub fn drag(event: PointerEvent) {
   start = (@press else return).start
   if distance(start, on_screen(event)) > drag_threshold { @has_dragged = true }
-  scene = page.rect("#scene") else return
-  @pointer = picture.point_at(
-    camera.shown,
-    (event.client_x - scene.x) / scene.width,
-    (event.client_y - scene.y) / scene.height,
-  )
+  @pointer = on_lot(event) else return
 }
 
 pub fn drop() {

@@ -2,11 +2,13 @@
 .pull { --tone: var(--pull) }
 .idle { --tone: var(--muted-foreground) }
 
+/* A press goes through these to the bar below. */
+.cable, .load, .trial-weight, .tag, .legend { pointer-events: none }
+
 .cable { fill: none; stroke: var(--ink); stroke-width: 2 }
 .trial-weight { fill: var(--ink) }
 .trial-weight text { fill: var(--panel); font-size: 13px; font-weight: 700; text-anchor: middle }
 
-.tag { pointer-events: none }
 .tag > g { scale: var(--label-scale, 1) }
 .tag rect { fill: var(--panel); stroke: var(--tone); stroke-width: 1.5 }
 .tag text { fill: var(--tone); font-size: 13px; font-weight: 700; text-anchor: middle; dominant-baseline: central }

@@ -1,3 +1,4 @@
+.new-bar, .new-joint { cursor: pointer }
 .changed { --paint: var(--held-paint) }
 .refused-bar { --paint: color-mix(in oklab, var(--push) 55%, white) }
 .refused-bar, .reason { pointer-events: none }

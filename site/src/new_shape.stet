@@ -20,6 +20,8 @@ pub view Bars(prospect: Prospect) {
         class="new-bar"
         class.changed={game.is_picked(member.bar)}
         data-new={words.member_name(member)}
+        role="presentation"
+        on.click={game.choose(:bar(game.frame.members[i].bar))}
       >
         <Placed
           bar={member.bar}
@@ -61,7 +63,13 @@ view RefusedPair(frame: Frame, snag: Snag) {
 pub view Joints(frame: Frame) {
   for joint, at in frame.joints key joint {
     if game.frame.joints.get(joint) == at { continue }
-    <g class="new-joint" transform={moved_to(at)} aria-hidden="true">
+    <g
+      class="new-joint"
+      transform={moved_to(at)}
+      aria-hidden="true"
+      role="presentation"
+      on.click={game.choose(:joint(joint))}
+    >
       <g class="head"><circle r="13"/><text>{words.joint_name(joint)}</text></g>
     </g>
   }

@@ -16,7 +16,7 @@ fn new_joint(tab: BrowserTab, letter: Str) -> Text {
 test "the new shape is drawn over the old, until the change is dropped" {
   tab = open_on(jobs[1], jobs[1].plan)
   tab.click(place_of("BD"))
-  expect tab.attribute(css(".member.picked"), "data-name") == "BD"
+  expect tab.attribute(css(".member[aria-pressed=true]"), "data-name") == "BD"
   expect tab.count(css(".new-shape")) == 0
   tab.click("7 m medium bar")
   expect tab.count(css(".member.faded")) == 6 and tab.count(css(".new-bar")) == 6
@@ -24,7 +24,7 @@ test "the new shape is drawn over the old, until the change is dropped" {
   expect tab.texts(css(".new-joint")) == ["D", "E"] and tab.texts(css(".joint.faded")) == ["D", "E"]
   expect new_joint(tab, "D") == "(8.29, 7.49)" and new_joint(tab, "E") == "(14.63, 10.48)"
   tab.click("Cancel")
-  expect tab.count(css(".new-shape, .new-joint, .faded, .picked")) == 0
+  expect tab.count(css(".new-shape, .new-joint, .faded, [aria-pressed=true]")) == 0
 }
 
 test "a change that's refused is drawn up to its refused pair, with the reason" {

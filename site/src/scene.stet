@@ -4,6 +4,7 @@ import ./crane
 import ./game
 import ./geometry { Point }
 import ./loading
+import ./margins { Margins }
 import ./new_shape
 import ./picture
 import ./preview { Preview }
@@ -32,6 +33,7 @@ pub view Scene() {
     aria-label="The building site"
   >
     <Scenery lot={game.job.lot} shown={camera.shown}/>
+    <Margins joints={@shape.joints}/>
     <crane.Members frame={game.frame} shape={@shape}/>
     <loading.Load joints={@shape.joints}/>
     if game.prospect is some(prospect) { <new_shape.Bars prospect={prospect}/> }
