@@ -1,9 +1,11 @@
 // Changing a bar in a standing crane, from the first pick to Undo.
 import test_tabs { BrowserTab, css, open_tab, wait }
+import ./bars { slender }
 import ./catalog { jobs }
+import ./frame { pair }
 import ./playing {
-  build_by_hints, hold, joint_at, joints, load_test, member_count, open_on, outcome, pin, place_of,
-  prompt, used_bars,
+  build_by_hints, hold, joint_at, joints, load_test, member_count, open_on, outcome, pin,
+  pin_weak_crane, place_of, prompt, used_bars,
 }
 
 with test_tabs
@@ -163,4 +165,42 @@ test "an exchange of equal lengths moves no joint, and is one step of undo and r
   expect load_test(tab) == "It holds! | CE 37%"
   tab.click("Redo")
   expect load_test(tab) == "Bar BC buckles | BC 120%"
+}
+
+test "a bar that buckles is changed from its row, and only the next load test earns a best" {
+  tab = open_tab("/")
+  pin_weak_crane(tab)
+  before = joints(tab)
+  expect load_test(tab) == "Bar BD buckles | BD 319%" and tab.is_visible(css(".mend"))
+  tab.click("Change bar BD (8 m slender)")
+  expect tab.count(css(".results")) == 0 and tab.is_focused(place_of("BD"))
+  tab.click("8 m stout bar")
+  expect outcome(tab) == "Nearest joint, D: At the hook point"
+  tab.click("Make the change")
+  expect joints(tab) == before and tab.is_visible("8 m slender bar")
+  expect not tab.is_visible("Your best")
+  expect load_test(tab) == "It holds! | BD 29%" and not tab.is_visible(css(".mend"))
+  expect tab.is_visible("Your best") and tab.texts(css(".facts dd"))[3] == "4 bars ★"
+}
+
+test "a trial that fails also says that a bar can be changed" {
+  tab = open_on(jobs[0], [pair(slender(6), 0, slender(8), 1, :left)])
+  expect load_test(tab).starts_with("Bar AC buckles")
+  expect tab.has_text(css(".verdict"), "trial") and tab.has_text(css(".verdict"), "change a bar")
+}
+
+test "on a phone, a tap on the far end of any row picks that row's bar, and shows the heap" {
+  set_time_limit(60s)
+  tab = open_piano()
+  tab.resize(390, 700)
+  for i, name in ["CE", "BC", "AC", "CD", "DE", "BD"] {
+    tab.click("Load test")
+    row = css(".readings tbody tr:nth-child({i + 1})")
+    tab.finger_down(row, tab.bounding_box(row).width - 5.0, 5.0)
+    tab.finger_up()
+    wait(1s)
+    expect tab.texts(css(".slot b"))[1] == "bar {name}"
+    (place, scene) = (tab.bounding_box(place_of(name)), tab.bounding_box(css("#scene")))
+    expect scene.y + scene.height <= place.y and place.y + place.height <= 700.0
+  }
 }

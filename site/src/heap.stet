@@ -22,10 +22,13 @@ pub view Heap() {
   </section>
 }
 
+pub fn place_id(bar: Bar) -> HtmlName { "place-{bar.length}-{bar.gauge.name}" }
+
 view HeapBar(bar: Bar) {
   live name = game.frame.member_of(bar).map(member => words.member_name(member))
 
   <button
+    id={place_id(bar)}
     class="plain"
     class.used={@name is not none}
     aria-label="{words.bar_name(bar)} bar{@name.map(it => ", in the crane as {it}") else ""}"

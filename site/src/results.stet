@@ -3,6 +3,7 @@ import fields
 import icons { Icon }
 import extra/data_table
 import ./game
+import ./heap
 import ./load_test { Reading, Report }
 import ./verdict
 import ./words
@@ -13,6 +14,9 @@ pub view Results(report: Report) {
       <h3>{verdict.headline(report, game.frame)}</h3>
       <p>{verdict.detail(report)}</p>
       <p class="muted">{verdict.advice(report, game.frame, game.job)}</p>
+      if not report.holds() {
+        <p class="mend">"You can change a bar as the crane stands. Pick its row below."</p>
+      }
     </div>
     <div class="tools">
       <button on.click={game.end_test()}>
@@ -44,6 +48,13 @@ fn row_for(reading: Reading) -> Row {
   }
 }
 
+// The table goes with the test, so the focus moves to the heap, where the replacement is picked.
+fn pick(readings: [Reading], row: Row) {
+  reading = readings.first_where(it => words.member_name(it.member) == row.name) else return
+  game.choose(:bar(reading.member.bar))
+  Window.focus(heap.place_id(reading.member.bar))
+}
+
 view Readings(readings: List<Reading>) {
   live rows = readings.map(row_for)
   live columns = [
@@ -57,7 +68,13 @@ view Readings(readings: List<Reading>) {
   <data_table.Table table={@table} label="The force in each bar" cards={false} class="readings">
     view cell(row, field) {
       match field {
-        "name" => <span><b>{row.name}</b> " " <small>{row.bar}</small></span>
+        "name" => <button
+          class="plain row-link"
+          aria-label="Change bar {row.name} ({row.bar})"
+          on.click={pick(readings, row)}
+        >
+          <b>{row.name}</b> " " <small>{row.bar}</small>
+        </button>
         "force" => <span class={verdict.sense(row.force)}>{verdict.signed(row.force)}</span>
         "limit" => "{row.limit.with_commas()}"
         else => <b class.over={row.percent > 100}>"{row.percent.with_commas()}%"</b>
