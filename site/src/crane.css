@@ -7,7 +7,7 @@
 .member[aria-pressed="true"] { --paint: var(--held-paint) }
 
 .glow { stroke: var(--held); stroke-width: 28; opacity: 0; pointer-events: none }
-.member:focus-visible .glow { stroke: var(--pull); opacity: 0.6 }
+.member:focus-visible .glow { opacity: 0.7 }
 
 @media (hover: hover) {
   .member:hover .glow { opacity: 0.3 }

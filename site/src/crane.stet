@@ -4,7 +4,7 @@ import ./frame { Frame, anchor_count }
 import ./game
 import ./geometry { Point }
 import ./hand
-import ./picture { moved_to, touch_radius }
+import ./picture { head_radius, moved_to, touch_radius }
 import ./poses
 import ./sag
 import ./steel
@@ -64,7 +64,7 @@ pub view Joints(joints: List<Point>, targets: List<Point>) {
     >
       <circle class="touch" r={touch_radius(at, targets)}/>
       <g class="head">
-        <circle r="13"/>
+        <circle r={head_radius}/>
         <text>{words.joint_name(joint)}</text>
       </g>
     </g>

@@ -3,12 +3,13 @@
 .idle { --tone: var(--muted-foreground) }
 
 /* A press goes through these to the bar below. */
-.cable, .load, .trial-weight, .tag, .legend { pointer-events: none }
+.cable, .load, .trial-weight, .legend { pointer-events: none }
 
 .cable { fill: none; stroke: var(--ink); stroke-width: 2 }
 .trial-weight { fill: var(--ink) }
 .trial-weight text { fill: var(--panel); font-size: 13px; font-weight: 700; text-anchor: middle }
 
+.tag { cursor: pointer }
 .tag > g { scale: var(--label-scale, 1) }
 .tag rect { fill: var(--panel); stroke: var(--tone); stroke-width: 1.5 }
 .tag text { fill: var(--tone); font-size: 13px; font-weight: 700; text-anchor: middle; dominant-baseline: central }

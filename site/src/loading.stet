@@ -1,10 +1,12 @@
 // The load test, as the picture shows it: the load on its cable, and how hard each bar is working.
+import ./bars { Bar }
 import ./camera
 import ./cargo
 import ./game
-import ./geometry { Point }
+import ./geometry { Point, distance }
+import ./hand
 import ./load_test { Report }
-import ./picture { moved_to }
+import ./picture { head_radius, moved_to, touch_radius, units }
 import ./sag
 import ./tags
 import ./verdict
@@ -41,6 +43,17 @@ view TrialWeight(at: Point) {
   </g>
 }
 
+// A tag picks its bar. It's drawn over the joints, so it passes on a press that one of them would
+// get.
+fn press_tag(bar: Bar, joints: [Point], event: PointerEvent) {
+  at = hand.on_lot(event) else return
+  pressed = joints.find_where(joint => {
+    units(distance(at, joint)) <= max(touch_radius(joint, joints), head_radius * camera.label_scale)
+  })
+
+  game.choose(if pressed is some(joint) { :joint(joint) } else { :bar(bar) })
+}
+
 // The tags are laid out for the frame as it will settle, and ride there on their bars.
 pub view Tags(report: Report, shape: sag.Shape) {
   live settled = sag.under_load(game.frame, report, game.job.weight, 1.0)
@@ -53,6 +66,8 @@ pub view Tags(report: Report, shape: sag.Shape) {
       class="tag {verdict.sense(reading.force)}"
       class.worst={is_headline}
       data-bar={name}
+      role="presentation"
+      on.click={press_tag(reading.member.bar, shape.joints, event)}
       transform={moved_to(tags.point_on(report, shape, tag.bar, tag.share))}
     >
       <g>

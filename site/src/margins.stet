@@ -6,12 +6,37 @@ import ./game
 import ./geometry { Point, distance_to_line }
 import ./hand
 import ./picture
+import ./sag
+import ./tags
 
-// Where a bar of the crane is drawn.
+// A bar that bows or breaks is followed by this many straight lines.
+const pieces = 6
+
+// Where a bar of the crane is drawn, or a piece of one.
 data Line { bar: Bar, from: Point, to: Point }
 
-fn lines_between(joints: [Point], members: [Member]) -> List<Line> {
-  members.map(member => Line { bar: member.bar, from: joints[member.from], to: joints[member.to] })
+fn line_of(member: Member, joints: [Point]) -> Line {
+  Line { bar: member.bar, from: joints[member.from], to: joints[member.to] }
+}
+
+fn standing_lines(shape: sag.Shape) -> List<Line> {
+  report = game.report else return game.frame.members.map(member => line_of(member, shape.joints))
+  var lines = List<Line>()
+  for i, member in game.frame.members {
+    points =
+      List.filled_by(pieces + 1, at => tags.point_on(report, shape, i, F64(at) / F64(pieces)))
+    for at in 0..pieces {
+      lines.push(Line { bar: member.bar, from: points[at], to: points[at + 1] })
+    }
+  }
+
+  lines
+}
+
+// A bar of a change's new shape counts as the one that has its name in the crane.
+fn new_lines() -> List<Line> {
+  frame = (game.prospect else return []).frame
+  game.frame.members[..frame.members.size].map(member => line_of(member, frame.joints))
 }
 
 fn pick_nearest(lines: [Line], event: PointerEvent) {
@@ -20,15 +45,8 @@ fn pick_nearest(lines: [Line], event: PointerEvent) {
   game.choose(:bar(nearest.bar))
 }
 
-// A bar of a change's new shape counts as the one that has its name in the crane.
-fn new_lines() -> List<Line> {
-  frame = (game.prospect else return []).frame
-  lines_between(frame.joints, game.frame.members[..frame.members.size])
-}
-
-// `joints` are where the crane's are drawn, which under a load isn't where they were pinned.
-pub view Margins(joints: List<Point>) {
-  live lines = lines_between(joints, game.frame.members) + new_lines()
+pub view Margins(shape: sag.Shape) {
+  live lines = standing_lines(shape) + new_lines()
 
   <path
     class="margins"

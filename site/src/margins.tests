@@ -2,8 +2,8 @@
 import test_tabs { BrowserTab, css, open_blank_tab, wait }
 import ./catalog { jobs }
 import ./frame { Frame }
-import ./geometry { direction, midpoint }
-import ./playing { follow_hints, open_on, place_of, prompt }
+import ./geometry { direction, distance, midpoint }
+import ./playing { drawn_at, follow_hints, open_on, pin_weak_crane, place_of, prompt }
 import ./words
 
 with test_tabs
@@ -100,12 +100,36 @@ test "a bar or a joint of the new shape counts as the one that has its name" {
   expect prompt(tab) == "Pick a bar to pin to joint E." and picked(tab).is_empty()
 }
 
-test "a bar is picked through the tag that a load test puts on it" {
-  set_time_limit(60s)
-  tab = open_on(jobs[0], jobs[0].plan)
+fn test_weak_crane_on_phone() -> BrowserTab {
+  tab = open_phone()
+  pin_weak_crane(tab)
   tab.click("Load test")
-  wait(2s)
-  joints = Frame.built(jobs[0].lot, jobs[0].plan).joints
-  click_at(tab, midpoint(joints[1], joints[3]))
+  wait(1s)
+  tab
+}
+
+test "a buckled bar is picked beside its bow, though its neighbor is nearer than its chord" {
+  set_time_limit(60s)
+  tab = test_weak_crane_on_phone()
+  (b, d) = (drawn_at(tab, "Joint B"), drawn_at(tab, "Joint D"))
+
+  // It bows 0.57 m to the left there. The point is 0.72 m from CD, and under no tag.
+  tap_at(tab, beside(b, d, 5.3, 0.8))
   expect picked(tab) == ["BD"] and tab.count(css(".results")) == 0
+}
+
+test "a tag picks its own bar, even where it lies over another" {
+  set_time_limit(60s)
+  tab = test_weak_crane_on_phone()
+  tap_at(tab, drawn_at(tab, css("[data-bar=BD]")) - Point { x: 1.4 })
+  expect picked(tab) == ["BD"]
+}
+
+test "a tag leaves a joint the whole area that it has for a finger" {
+  set_time_limit(60s)
+  tab = test_weak_crane_on_phone()
+  (d, tag) = (drawn_at(tab, "Joint D"), drawn_at(tab, css("[data-bar=CD]")))
+  expect distance(d, tag) < 2.0
+  tap_at(tab, beside(d, tag, 1.25, 0.0))
+  expect prompt(tab) == "Pick a bar to pin to joint D."
 }

@@ -5,7 +5,7 @@ import ./change { Prospect, Snag }
 import ./frame { Frame }
 import ./game
 import ./geometry { Point }
-import ./picture { moved_to }
+import ./picture { head_radius, moved_to }
 import ./poses
 import ./rigging
 import ./steel
@@ -70,7 +70,7 @@ pub view Joints(frame: Frame) {
       role="presentation"
       on.click={game.choose(:joint(joint))}
     >
-      <g class="head"><circle r="13"/><text>{words.joint_name(joint)}</text></g>
+      <g class="head"><circle r={head_radius}/><text>{words.joint_name(joint)}</text></g>
     </g>
   }
 }

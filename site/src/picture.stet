@@ -3,6 +3,9 @@ import ./geometry { Area, Point, distance }
 
 pub const units_per_meter = 40.0
 
+// The radius of a joint's circle, in the picture's units, before labels are scaled.
+pub const head_radius = 13.0
+
 const margin = 0.5
 
 // The picture usually shows the lot, with its margin around it and the street below.

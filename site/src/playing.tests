@@ -2,6 +2,7 @@
 import json
 import test_tabs { BoundingBox, BrowserTab, css, open_blank_tab, open_tab }
 import ./frame { Move }
+import ./geometry { Point }
 import ./job { Job }
 import ./progress { Progress }
 
@@ -68,14 +69,19 @@ pub fn place_of(name: Str) -> Text { css(".used[aria-label$=\" {name}\"]") }
 
 pub fn outcome(tab: BrowserTab) -> Text { tab.texts(css(".outcome")).join("") }
 
-// Where a joint is drawn, in meters.
-pub fn joint_at(tab: BrowserTab, target: Str) -> Text {
+// Where a joint or a tag is drawn, in meters.
+pub fn drawn_at(tab: BrowserTab, target: Str) -> Point {
   place = tab.attribute(target, "transform") else ""
   [x, y] = place.split_in(ascii_set(" ()")).filter_map(part => part.to_float()) else {
     panic("it has no place")
   }
 
-  "({(x / 40.0).to_fixed(2)}, {(y / -40.0).to_fixed(2)})"
+  Point { x: x / 40.0, y: y / -40.0 }
+}
+
+pub fn joint_at(tab: BrowserTab, target: Str) -> Text {
+  at = drawn_at(tab, target)
+  "({at.x.to_fixed(2)}, {at.y.to_fixed(2)})"
 }
 
 // Where all the crane's joints are drawn.

@@ -33,7 +33,7 @@ pub view Scene() {
     aria-label="The building site"
   >
     <Scenery lot={game.job.lot} shown={camera.shown}/>
-    <Margins joints={@shape.joints}/>
+    <Margins shape={@shape}/>
     <crane.Members frame={game.frame} shape={@shape}/>
     <loading.Load joints={@shape.joints}/>
     if game.prospect is some(prospect) { <new_shape.Bars prospect={prospect}/> }
