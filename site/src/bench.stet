@@ -55,6 +55,7 @@ fn is_refused() -> Bool {
 
 fn hint_text(hint: Hint) -> Text {
   match hint {
+    :change(handed) => "The foreman hands you this change. {words.what_changes(game.frame, handed)}"
     :pin(move) => "The foreman hands you this pair. “{hinted_swing(move.side)}.”"
     :take_down(pairs) => "The foreman can't see a quick way on from here. He'd take down the last"
       + " {if pairs == 1 { "pair" } else { "{pairs} pairs" }}."

@@ -38,6 +38,12 @@ test "a shorter bar moves its joint and later ones, and the change is saved" {
   expect load_test(tab) == "It holds so far | CE 34%"
   expect tab.texts(css(".verdict .muted"))[0].starts_with("This was a trial from joint E.")
 
+  tab.click("Hint")
+  expect ["BD (7 m medium)", "DE (7 m slender)"].any(bar => {
+    prompt(tab)
+      == "The foreman hands you this change. {bar} would be replaced by the 8 m medium bar."
+  })
+
   // The change is no longer a step of its own.
   tab.click("Undo")
   expect member_count(tab) == 4 and used_bars(tab).has("7 m medium BD")
@@ -132,18 +138,6 @@ test "an empty place can't be dragged, and a bar that's dragged to a joint drops
   expect tab.texts(css(".slot b")) == ["5 m medium", "on joint A"] and not tab.is_visible("Cancel")
 }
 
-test "of two tabs that each have a change in hand, the first to make it drops the other's" {
-  one = open_piano()
-  other = open_tab("/")
-  shorten_bd(one)
-  other.click(place_of("DE"))
-  other.click("7 m medium bar")
-  one.click("Make the change")
-  wait(1s)
-  expect not other.is_visible("Make the change") and used_bars(other) == used_bars(one)
-  expect used_bars(other).has("7 m medium BD")
-}
-
 test "the nearest joint needn't be the newest" {
   tab = open_piano()
   pin(tab, "4 m slender", "A", "5 m slender", "B", "Swing up")
@@ -161,10 +155,16 @@ test "an exchange of equal lengths moves no joint, and is one step of undo and r
   tab.click("Make the change")
   expect joints(tab) == before and load_test(tab) == "Bar BC buckles | BC 120%"
   expect tab.has_text(css(".verdict"), "Its push of 1,995 kg is 120% of the 1,666 kg it can take.")
-  tab.click("Undo")
+
+  tab.click("Hint")
+  expect prompt(tab)
+    == "The foreman hands you this change. BC (6 m medium) and CE (6 m stout) would exchange places."
+  tab.click("Make the change")
   expect load_test(tab) == "It holds! | CE 37%"
-  tab.click("Redo")
+  tab.click("Undo")
   expect load_test(tab) == "Bar BC buckles | BC 120%"
+  tab.click("Redo")
+  expect load_test(tab) == "It holds! | CE 37%"
 }
 
 test "a bar that buckles is changed from its row, and only the next load test earns a best" {
@@ -203,4 +203,64 @@ test "on a phone, a tap on the far end of any row picks that row's bar, and show
     (place, scene) = (tab.bounding_box(place_of(name)), tab.bounding_box(css("#scene")))
     expect scene.y + scene.height <= place.y and place.y + place.height <= 700.0
   }
+}
+
+test "of four changes that would finish the job, the foreman hands over the one that moves nothing" {
+  tab = open_tab("/")
+  tab.click("Odd jobs")
+  pin(tab, "8 m slender", "A", "6 m slender", "B", "Swing up")
+  pin(tab, "5 m medium", "A", "4 m stout", "B", "Swing up")
+  pin(tab, "8 m stout", "B", "6 m stout", "D", "Swing right")
+  pin(tab, "7 m medium", "C", "5 m slender", "E", "Swing up")
+  pin(tab, "8 m medium", "D", "4 m medium", "F", "Swing down")
+  expect load_test(tab) == "Bar EF buckles | EF 125%"
+  tab.click("Hint")
+  expect prompt(tab).ends_with("AD (5 m medium) and EF (5 m slender) would exchange places.")
+  tab.click("Make the change")
+  expect load_test(tab) == "It holds! | BE 43%" and tab.texts(css(".facts dd"))[3] == "10 bars ✓"
+}
+
+test "the foreman's change isn't made for the player, who can try another replacement" {
+  tab = open_tab("/")
+  pin_weak_crane(tab)
+  before = used_bars(tab)
+  tab.click("Hint")
+  expect tab.is_enabled("Make the change") and used_bars(tab) == before
+  tab.click("6 m slender bar")
+  expect prompt(tab) == "BD (8 m slender) would be replaced by the 6 m slender bar."
+}
+
+// Presses Tab until the target has the focus, and then the key.
+fn tab_to(tab: BrowserTab, target: Str, key: Str) {
+  for _ in 0..80 {
+    if tab.is_focused(target) { break }
+    tab.press("tab")
+  }
+
+  expect tab.is_focused(target)
+  tab.press(key)
+}
+
+test "where no change would finish the job he takes pairs down, and the keyboard alone makes one" {
+  set_time_limit(60s)
+  tab = open_tab("/")
+  tab.click("Job 2: The Piano")
+  pin(tab, "8 m medium", "A", "5 m medium", "B", "Swing up")
+  pin(tab, "9 m stout", "B", "5 m slender", "C", "Swing up")
+  pin(tab, "7 m medium", "C", "7 m slender", "D", "Swing right")
+  expect load_test(tab) == "Bar CD buckles | CD 133%"
+  tab.press("h")
+  expect prompt(tab).ends_with("He'd take down the last 3 pairs.")
+
+  tab.press("t")
+  (first, second) = each(
+    ("Change bar CE (7 m medium)", "7 m slender bar, in the crane as DE"),
+    ("Bar CE (7 m medium)", "Bar DE (7 m slender)"),
+  )
+
+  tab_to(tab, first, "enter")
+  tab_to(tab, second, "space")
+  tab_to(tab, "Make the change", "enter")
+  tab.press("t")
+  expect tab.is_visible("Bar CE buckles") and tab.texts(css(".tag.worst")) == ["CE 143%"]
 }

@@ -1,23 +1,65 @@
 // The foreman, who gives hints. He'd rather finish the player's own crane than go back to his plan.
 import ./bars { Bar }
+import ./change { Change }
 import ./frame { Arm, Frame, Move }
 import ./geometry { distance, leeway }
 import ./job { Job }
 import ./lot { hook_radius }
 import ./triangle { Side }
 
-pub type Hint = pin(Move) | take_down(pairs: Size) | test_it
+pub type Hint = change(Change) | pin(Move) | take_down(pairs: Size) | test_it
+
+// The player could pick these two bars and make the change, and the crane would then finish the
+// job.
+spec fn mends(change: Change, job: Job, moves: [Move]) -> Bool {
+  (any member in Frame.built(job.lot, moves).members { member.bar == change.bar })
+    and job.lot.heap.has(change.replacement)
+    and change.replacement != change.bar
+    and change.is_allowed(job.lot, moves)
+    and job.is_done_by(change.applied_to(moves))
+}
 
 pub fn hint(job: Job, moves: [Move]) -> Hint {
   // He approves just the cranes that finish the job, and takes down no more than there is.
   claim (result == :test_it) == job.is_done_by(moves)
   claim if result is :take_down(pairs) { pairs <= moves.size }
 
+  // His change finishes the job. He never misses one that would, or one that keeps every length.
+  claim if result is :change(chosen) { mends(chosen, job, moves) }
+  claim every other: Change {
+    if mends(other, job, moves) and not job.is_done_by(moves) {
+      result is :change(chosen)
+        and (other.bar.length != other.replacement.length
+          or chosen.bar.length == chosen.replacement.length)
+    }
+  }
+
   if job.is_done_by(moves) { return :test_it }
+  if change_to_finish(job, moves) is some(change) { return :change(change) }
   shared = shared_count(job.plan, moves)
   if shared == moves.size and job.plan.get(shared) is some(move) { return :pin(move) }
   if way_to_finish(Frame.built(job.lot, moves), job) is some(move) { return :pin(move) }
   :take_down(moves.size - shared)
+}
+
+// A change moves no joint just when its two bars have the same length.
+fn change_to_finish(job: Job, moves: [Move]) -> Change? {
+  var moving: Change? = none
+  for member in Frame.built(job.lot, moves).members {
+    for replacement in job.lot.heap {
+      change = Change { bar: member.bar, replacement }
+      if replacement == member.bar or not finishes_after(change, job, moves) { continue }
+      if replacement.length == member.bar.length { return change }
+      if moving is none { moving = change }
+    }
+  }
+
+  moving
+}
+
+// A change that's refused doesn't count, even if the pairs before its snag would finish the job.
+fn finishes_after(change: Change, job: Job, moves: [Move]) -> Bool {
+  change.prospect(job.lot, moves).snag is none and job.is_done_by(change.applied_to(moves))
 }
 
 // How many moves the two lists have in common before they part.

@@ -1,7 +1,8 @@
+import random
 import ./bars { medium, slender, stout }
 import ./catalog { jobs }
 import ./frame { pair }
-import ./helpers { Attempt, PairCount, random_crane, swapped }
+import ./helpers { Attempt, PairCount, pinned_from_scratch, random_crane, rebarred, swapped }
 import ./odd_jobs
 
 const shed = jobs[0]
@@ -15,6 +16,7 @@ fn follow_hints(job: Job, take start: List<Move>) -> List<Move> {
         expect Frame.built(job.lot, moves).check(move) succeeds
         moves.push(move)
       }
+      :change(change) => expect change.make(job.lot, edit moves) succeeds
       :take_down(pairs) => {
         expect pairs > 0
         moves.truncate(moves.size - pairs)
@@ -46,8 +48,63 @@ test "he looks two pairs ahead" {
   expect moves.size == 3 and moves[0] == own and jobs[1].is_done_by(moves)
 }
 
-test "a crane that's too weak is taken down to where it left the plan" {
-  expect hint(shed, [shed.plan[0], pair(slender(8), 1, medium(4), 2, :right)]) == :take_down(1)
+test "a crane that's too weak is mended, if one change will do it" {
+  expect hint(shed, [shed.plan[0], pair(slender(8), 1, medium(4), 2, :right)])
+    == :change(Change { bar: slender(8), replacement: stout(8) })
+}
+
+test "a crane that no change would finish is taken down to where it left the plan" {
+  expect hint(shed, [shed.plan[0], pair(stout(8), 0, medium(4), 2, :left)]) == :take_down(1)
+}
+
+// Each place and replacement that would finish the job by the slow model, and whether a joint
+// moves.
+fn ways_to_mend(job: Job, crane: [Move]) -> List<(List<Move>, Bool)> {
+  before = Frame.built(job.lot, crane)
+  var ways = List<(List<Move>, Bool)>()
+  for place in 0..before.members.size {
+    for replacement in job.lot.heap {
+      changed = rebarred(crane, place, replacement)
+      (after, none) = pinned_from_scratch(job.lot, changed) else continue
+      if job.is_done_by(changed) { ways.push((changed, after.joints != before.joints)) }
+    }
+  }
+
+  ways
+}
+
+test "he hands over no change that's refused, though its first pairs would finish the job" {
+  crane = [
+    pair(medium(4), 0, medium(5), 1, :left),
+    pair(stout(8), 1, medium(7), 2, :right),
+    pair(slender(6), 0, slender(8), 3, :right),
+  ]
+
+  change = Change { bar: medium(4), replacement: medium(7) }
+  expect shed.is_done_by(change.applied_to(crane)) and hint(shed, crane) is :take_down(_)
+}
+
+// Few random cranes are near the hook point, so these start from the plan.
+test "on a crane that's been changed at random, he finds just what a slow search does" (
+  index: JobIndex,
+  seed: u16,
+) {
+  set_time_limit(120s)
+  job = jobs.get(index) else odd_jobs.numbered(index)
+  var rng = random.new(Int(seed)), crane = copy job.plan
+  for _ in 0..12 {
+    changed = rebarred(crane, rng.below(2 * crane.size), job.lot.heap[rng.below(job.lot.heap.size)])
+    if pinned_from_scratch(job.lot, changed).1 is none { crane = changed }
+    if job.is_done_by(crane) { continue }
+
+    ways = ways_to_mend(job, crane)
+    :change(change) = hint(job, crane) else {
+      expect ways.is_empty()
+      return
+    }
+
+    expect ways.has((change.applied_to(crane), ways.all(way => way.1)))
+  }
 }
 
 test "from any frame, following the hints finishes the job" (attempts: List<Attempt>) {

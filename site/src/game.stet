@@ -146,7 +146,11 @@ pub fn put_down() {
 pub fn ask_foreman() {
   put_down()
   @hint = foreman.hint(@job, @moves)
-  if @hint is some(:pin(move)) { @draft = Draft.holding(move) }
+  match @hint {
+    some(:pin(move)) => @draft = Draft.holding(move)
+    some(:change(handed)) => @picks = Picks { bar: handed.bar, replacement: handed.replacement }
+    else => {}
+  }
 }
 
 pub fn swing(side: Side) {

@@ -1,6 +1,6 @@
 import test_tabs { css, open_tab, wait }
 import ./playing {
-  follow_hints, hold, member_count, pin_jib, pin_mast, pin_weak_crane, prompt, used_bars,
+  follow_hints, hold, member_count, pin, pin_jib, pin_mast, place_of, prompt, used_bars,
 }
 
 with test_tabs
@@ -104,6 +104,22 @@ test "a report goes when another tab changes the crane that it's about" {
   expect other.count(css(".results, .tag")) == 0 and member_count(other) == 2
 }
 
+test "of two tabs that each have a change in hand, the first to make it drops the other's" {
+  (one, other) = (open_tab("/"), open_tab("/"))
+  pin_mast(one)
+  wait(1s)
+  for (tab, name) in [(one, "AC"), (other, "BC")] {
+    tab.click(place_of(name))
+    tab.click("6 m slender bar")
+    expect tab.is_enabled("Make the change")
+  }
+
+  one.click("Make the change")
+  wait(1s)
+  expect not other.is_visible("Make the change") and used_bars(other) == used_bars(one)
+  expect used_bars(other) == ["5 m medium BC", "6 m slender AC"]
+}
+
 test "a saved crane that uses a bar twice is cut back to what the rules allow" {
   tab = open_tab("/")
   pin_mast(tab)
@@ -137,7 +153,8 @@ test "doing what each hint says finishes the last job" {
 
 test "a hint takes nothing down by itself, and goes when the player moves on" {
   tab = open_tab("/")
-  pin_weak_crane(tab)
+  pin_mast(tab)
+  pin(tab, "8 m stout", "A", "4 m medium", "C", "Swing up")
   tab.click("Hint")
   expect prompt(tab).ends_with("He'd take down the last pair.") and member_count(tab) == 4
   tab.click("Undo")
