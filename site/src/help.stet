@@ -57,4 +57,18 @@ view Rules() {
     " shows the push that each can take. Test at any time: until you reach the ring, the load hangs"
     " from your newest joint."
   </p>
+  <h3>"Changing a bar"</h3>
+  <p>
+    "Pick a bar of the crane in the picture, by its row in the load test, or by its empty place in the"
+    " heap. Then pick a spare bar to replace it, or another bar of the crane to exchange it with. An"
+    " equal length moves nothing, and any other moves that pair's joint, and perhaps later ones."
+  </p>
+  <p>
+    "You're shown the new shape, and nothing changes until you press “Make the change”. It's refused"
+    " if any pair couldn't be pinned. To drop it, pick the first bar again, or press Cancel or Escape."
+  </p>
+  <p>
+    "Undo takes a change back. “Take down a pair” removes the newest pair, and leaves the other bars"
+    " as they stand. If one change would finish the job, Hint hands it to you."
+  </p>
 }

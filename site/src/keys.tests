@@ -51,3 +51,15 @@ test "closing the help leaves the crane and the pair as they were" {
   expect tab.count(css("dialog")) == 0 and member_count(tab) == 2
   expect tab.texts(css(".slot b")) == ["8 m stout", "on joint B"]
 }
+
+test "the help tells how to change a bar, and closing it leaves the change in hand" {
+  tab = open_tab("/")
+  pin_mast(tab)
+  tab.click("Bar AC (7 m medium)")
+  tab.click("How to play")
+  expect tab.has_text(css("dialog"), "Changing a bar")
+  tab.press("escape")
+  expect tab.count(css("dialog")) == 0 and tab.is_visible("Cancel")
+  tab.press("escape")
+  expect not tab.is_visible("Cancel")
+}
