@@ -40,6 +40,8 @@ pub spec fn Change.leads(self, before: [Move], after: [Move]) -> Bool {
   }
 }
 
+pub spec fn Change.keeps_lengths(self) -> Bool { @bar.length == @replacement.length }
+
 // The moves with their bars changed, whether or not they could be pinned.
 pub fn Change.applied_to(self, moves: [Move]) -> List<Move> {
   claim @leads(moves, result)

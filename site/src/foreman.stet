@@ -9,12 +9,16 @@ import ./triangle { Side }
 
 pub type Hint = change(Change) | pin(Move) | take_down(pairs: Size) | test_it
 
-// The player could pick these two bars and make the change, and the crane would then finish the
-// job.
-spec fn mends(change: Change, job: Job, moves: [Move]) -> Bool {
-  (any member in Frame.built(job.lot, moves).members { member.bar == change.bar })
-    and job.lot.heap.has(change.replacement)
+// The first bar is in the crane, and the second is any other.
+spec fn can_be_picked(change: Change, frame: Frame) -> Bool {
+  (any member in frame.members { member.bar == change.bar })
+    and frame.lot.heap.has(change.replacement)
     and change.replacement != change.bar
+}
+
+// The player could make this change, and the crane would then finish the job.
+spec fn mends(change: Change, job: Job, moves: [Move]) -> Bool {
+  can_be_picked(change, Frame.built(job.lot, moves))
     and change.is_allowed(job.lot, moves)
     and job.is_done_by(change.applied_to(moves))
 }
@@ -28,9 +32,7 @@ pub fn hint(job: Job, moves: [Move]) -> Hint {
   claim if result is :change(chosen) { mends(chosen, job, moves) }
   claim every other: Change {
     if mends(other, job, moves) and not job.is_done_by(moves) {
-      result is :change(chosen)
-        and (other.bar.length != other.replacement.length
-          or chosen.bar.length == chosen.replacement.length)
+      result is :change(chosen) and (chosen.keeps_lengths() or not other.keeps_lengths())
     }
   }
 
@@ -44,17 +46,27 @@ pub fn hint(job: Job, moves: [Move]) -> Hint {
 
 // A change moves no joint just when its two bars have the same length.
 fn change_to_finish(job: Job, moves: [Move]) -> Change? {
-  var moving: Change? = none
-  for member in Frame.built(job.lot, moves).members {
-    for replacement in job.lot.heap {
-      change = Change { bar: member.bar, replacement }
-      if replacement == member.bar or not finishes_after(change, job, moves) { continue }
-      if replacement.length == member.bar.length { return change }
-      if moving is none { moving = change }
+  claim if result is some(chosen) { mends(chosen, job, moves) }
+  claim every other: Change {
+    if mends(other, job, moves) {
+      result is some(chosen) and (chosen.keeps_lengths() or not other.keeps_lengths())
     }
   }
 
-  moving
+  ways =
+    changes_to(Frame.built(job.lot, moves)).filter(change => finishes_after(change, job, moves))
+  ways.first_where(change => change.bar.length == change.replacement.length)
+    else return ways.first()
+}
+
+fn changes_to(frame: Frame) -> List<Change> {
+  claim every change: Change { result.has(change) == can_be_picked(change, frame) }
+
+  frame.members.flat_map(member => {
+    frame.lot.heap
+      .filter(bar => bar != member.bar)
+      .map(bar => Change { bar: member.bar, replacement: bar })
+  })
 }
 
 // A change that's refused doesn't count, even if the pairs before its snag would finish the job.

@@ -135,6 +135,11 @@ pub fn Frame.member_of(self, bar: Bar) -> Member? {
 }
 
 pub fn Frame.nearest_to_hook(self) -> Size {
+  claim result < @joints.size
+  claim every joint in @joints {
+    distance(@joints[result], @lot.hook) <= distance(joint, @lot.hook)
+  }
+
   var nearest: Size = 0
   for joint, at in @joints {
     if distance(at, @lot.hook) < distance(@joints[nearest], @lot.hook) { nearest = joint }
