@@ -91,3 +91,8 @@ pub fn pinned_from_scratch(lot: Lot, crane: [Move]) -> (Frame, Refusal?) {
 
   (frame, none)
 }
+
+// Each bar of a frame with the places of its two ends, which don't depend on any joint's letter.
+pub fn steelwork(frame: Frame) -> List<(Bar, Point, Point)> {
+  frame.members.map(member => (member.bar, frame.joints[member.from], frame.joints[member.to]))
+}
