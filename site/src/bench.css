@@ -26,5 +26,8 @@ small { font-size: 0.72rem }
 .swings div { display: grid; align-content: start; gap: 3px; text-align: center }
 .swings button:enabled, .make:enabled { background: var(--held); color: var(--panel) }
 
+.take-down { display: grid; gap: 6px; padding-top: 12px; border-top: 1px solid var(--border) }
+.take-down p { margin: 0; color: var(--muted-foreground) }
+
 .load-test { min-height: 46px; font-size: 1rem; font-weight: 700 }
 .load-test:not(.primary) { border: 1px solid var(--border); background: var(--panel) }

@@ -29,6 +29,7 @@ pub view Bench() {
       if game.prospect is some(prospect) { <Outcome prospect={prospect}/> }
     </div>
     if game.picks is not none { <ChangeButtons/> }
+    if game.picked_pair() is some(joint) { <TakeDown joint={joint}/> }
     if game.outlook is :meets(swings) {
       <div class="swings">
         for i, swing in swings { <SwingButton swing={swing} other={swings[1 - i]}/> }
@@ -174,5 +175,18 @@ view ChangeButtons() {
       "Make the change"
     </button>
     <button on.click={game.put_down()}>"Cancel"</button>
+  </div>
+}
+
+view TakeDown(joint: Size) {
+  <div class="take-down">
+    <button
+      aria-describedby="picked-pair"
+      disabled={not game.frame.pinned_to(joint).is_empty()}
+      on.click={game.take_down_picked_pair()}
+    >
+      "Take down this pair"
+    </button>
+    <p id="picked-pair">{words.what_comes_down(game.frame, joint)}</p>
   </div>
 }

@@ -5,7 +5,7 @@ import ./catalog { jobs }
 import ./frame { pair }
 import ./playing {
   build_by_hints, hold, joint_at, joints, load_test, member_count, open_on, outcome, pin,
-  pin_weak_crane, place_of, prompt, used_bars,
+  pin_weak_crane, place_of, prompt, tab_to, used_bars,
 }
 
 with test_tabs
@@ -228,17 +228,6 @@ test "the foreman's change isn't made for the player, who can try another replac
   expect tab.is_enabled("Make the change") and used_bars(tab) == before
   tab.click("6 m slender bar")
   expect prompt(tab) == "BD (8 m slender) would be replaced by the 6 m slender bar."
-}
-
-// Presses Tab until the target has the focus, and then the key.
-fn tab_to(tab: BrowserTab, target: Str, key: Str) {
-  for _ in 0..80 {
-    if tab.is_focused(target) { break }
-    tab.press("tab")
-  }
-
-  expect tab.is_focused(target)
-  tab.press(key)
 }
 
 test "where no change would finish the job he takes pairs down, and the keyboard alone makes one" {

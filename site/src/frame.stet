@@ -134,6 +134,16 @@ pub fn Frame.member_of(self, bar: Bar) -> Member? {
   @members.first_where(member => member.bar == bar)
 }
 
+// The two bars that swung together to make a joint.
+pub fn Frame.pair_at(self, joint: Size) -> List<Member> {
+  @members.filter(member => member.to == joint)
+}
+
+// The later bars that are pinned to a joint.
+pub fn Frame.pinned_to(self, joint: Size) -> List<Member> {
+  @members.filter(member => member.from == joint)
+}
+
 pub fn Frame.nearest_to_hook(self) -> Size {
   claim result < @joints.size
   claim every joint in @joints {

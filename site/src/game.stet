@@ -11,6 +11,7 @@ import ./job { Job }
 import ./odd_jobs
 import ./progress { Progress }
 import ./salvage
+import ./take_down { take_down }
 import ./triangle { Side }
 
 const strain_ms = 1600.0
@@ -169,6 +170,18 @@ pub fn make_change() {
 
 pub fn take_down_pair() {
   @history.change(edit @moves, it => _ = it.pop())
+  after_change()
+}
+
+// The joint that the picked bar's pair made, for as long as no replacement is picked.
+pub fn picked_pair() -> Size? {
+  if @change is not none { return none }
+  @frame.member_of(try @picks?.bar)?.to
+}
+
+pub fn take_down_picked_pair() {
+  joint = picked_pair() else return
+  @history.change(edit @moves, it => take_down(edit it, joint)) catch _ { return }
   after_change()
 }
 

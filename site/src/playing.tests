@@ -103,6 +103,17 @@ pub fn build_by_hints(job_button: Str) -> BrowserTab {
   tab
 }
 
+// Presses Tab until the target has the focus, and then the key.
+pub fn tab_to(tab: BrowserTab, target: Str, key: Str) {
+  for _ in 0..80 {
+    if tab.is_focused(target) { break }
+    tab.press("tab")
+  }
+
+  expect tab.is_focused(target)
+  tab.press(key)
+}
+
 fn holds(outer: BoundingBox, inner: BoundingBox) -> Bool {
   outer.x <= inner.x
     and outer.y <= inner.y

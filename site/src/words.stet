@@ -86,6 +86,21 @@ pub fn what_changes(frame: Frame, change: Change) -> Text {
   "{first} and {second} would exchange places."
 }
 
+// As in "CD, CE and CF".
+fn listed(names: [Text]) -> Text {
+  if names.size < 2 { return names.join("") }
+  "{names[..names.size - 1].join(", ")} and {names[names.size - 1]}"
+}
+
+// Names the pair that made a joint, and any bars that keep it from coming down.
+pub fn what_comes_down(frame: Frame, joint: Size) -> Text {
+  pair = listed(frame.pair_at(joint).map(member => bar_in(frame, member.bar)))
+  in_the_way = frame.pinned_to(joint).map(member_name)
+  if in_the_way.is_empty() { return "{pair} would go back to the heap." }
+  "{pair} can't come down while {listed(in_the_way)} {if in_the_way.size == 1 { "is" } else { "are" }}"
+    + " pinned to joint {joint_name(joint)}."
+}
+
 // `frame` is all that could be pinned before the snag.
 pub fn stopped_at(frame: Frame, snag: Snag) -> Text {
   why = if snag.reason is :misfit(reason) { misfit(reason) } else { "{refusal(snag.reason)}." }

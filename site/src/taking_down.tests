@@ -1,0 +1,181 @@
+// Taking down the pair that the player picks, from the pick to Undo.
+import test_tabs { BrowserTab, css, open_blank_tab, open_tab, wait }
+import ./catalog { jobs }
+import ./playing {
+  build_by_hints, joint_at, joints, load_test, member_count, open_on, pin, pin_mast, place_of,
+  prompt, tab_to, used_bars,
+}
+
+with test_tabs
+
+// In the first job, this finishes the crane past a slender pair that carries nothing.
+fn build_past_idle_pair() -> BrowserTab {
+  tab = open_tab("/")
+  pin(tab, "6 m slender", "A", "8 m slender", "B", "Swing up")
+  pin_mast(tab)
+  pin(tab, "8 m stout", "B", "4 m medium", "D", "Swing right")
+  tab
+}
+
+fn offer(tab: BrowserTab) -> Text { tab.texts(css("#picked-pair")).join("") }
+
+fn best(tab: BrowserTab) -> Text { tab.texts(css(".facts dd"))[3] }
+
+fn take_down(tab: BrowserTab, name: Str) {
+  tab.click(place_of(name))
+  tab.click("Take down this pair")
+}
+
+const without_idle_pair: List<Text> = [
+  "4 m medium CD",
+  "5 m medium BC",
+  "7 m medium AC",
+  "8 m stout BD",
+]
+
+test "an idle pair is taken down from its row, and the next load test earns the star" {
+  tab = build_past_idle_pair()
+  expect load_test(tab) == "It holds! | BE 29%" and best(tab) == "6 bars ✓"
+  tab.click("Change bar AC (6 m slender)")
+  expect offer(tab) == "AC (6 m slender) and BC (8 m slender) would go back to the heap."
+  tab.click("Take down this pair")
+  expect tab.is_visible("6 m slender bar") and tab.is_visible("8 m slender bar")
+  expect tab.texts(css(".joint")) == ["A", "B", "C", "D"] and used_bars(tab) == without_idle_pair
+  expect joint_at(tab, "Joint C") == "(11.00, 5.40)" and joint_at(tab, "Joint D") == "(14.67, 7.00)"
+  expect tab.count(css("[aria-pressed=true]")) == 0 and not tab.is_visible("Take down this pair")
+  expect best(tab) == "6 bars ✓"
+  expect load_test(tab) == "It holds! | BD 29%" and best(tab) == "4 bars ★"
+}
+
+test "the pair's other bar does the same, which is one step of undo and redo, and is saved" {
+  tab = build_past_idle_pair()
+  before = (joints(tab), used_bars(tab), tab.stored(:local, "progress"))
+  tab.click(place_of("BC"))
+  expect offer(tab) == "AC (6 m slender) and BC (8 m slender) would go back to the heap."
+  tab.click("Take down this pair")
+  expect used_bars(tab) == without_idle_pair
+
+  tab.click("Undo")
+  expect member_count(tab) == 6 and joint_at(tab, "Joint C") == "(4.50, 6.31)"
+  expect prompt(tab).starts_with("Joint E is at the hook point.")
+  expect (joints(tab), used_bars(tab), tab.stored(:local, "progress")) == before
+  tab.click("Redo")
+  expect used_bars(tab) == without_idle_pair
+
+  tab.reload()
+  expect used_bars(tab) == without_idle_pair and tab.count(css(".loss")) == 0
+  tab.click("Undo")
+  expect used_bars(tab) == ["5 m medium BC", "7 m medium AC"]
+}
+
+test "the pair at the hook point can come down, and the test is then a trial from the newest joint" {
+  tab = build_by_hints("Job 2: The Piano")
+  pin(tab, "4 m slender", "A", "5 m slender", "B", "Swing up")
+  expect load_test(tab).starts_with("It holds!") and best(tab) == "8 bars ✓"
+  tab.click("Bar CE (6 m medium)")
+  tab.click("Take down this pair")
+  expect tab.is_visible("6 m medium bar") and tab.is_visible("7 m slender bar")
+  expect joint_at(tab, "Joint E") == "(4.88, 4.40)"
+  expect load_test(tab) == "It holds so far | AE 25%" and best(tab) == "8 bars ✓"
+  expect tab.texts(css(".verdict .muted"))[0].starts_with("This was a trial from joint E.")
+}
+
+test "it isn't offered with a replacement in hand, and it keeps a change that's been made" {
+  tab = open_tab("/")
+  tab.click("Job 2: The Piano")
+  pin(tab, "4 m slender", "A", "5 m slender", "B", "Swing up")
+  pin(tab, "9 m stout", "A", "6 m stout", "B", "Swing up")
+  pin(tab, "8 m medium", "B", "4 m medium", "D", "Swing up")
+  pin(tab, "6 m medium", "D", "7 m slender", "E", "Swing up")
+  tab.click(place_of("BE"))
+  expect tab.is_visible("Take down this pair")
+  tab.click("7 m medium bar")
+  expect not tab.is_visible("Take down this pair")
+  tab.click("Make the change")
+
+  take_down(tab, "AC")
+  expect used_bars(tab).has("7 m medium BD")
+  expect joint_at(tab, "Joint D") == "(8.29, 7.49)" and joint_at(tab, "Joint E") == "(14.63, 10.48)"
+  tab.click("Undo")
+  expect ["4 m slender AC", "5 m slender BC", "7 m medium BE"].all(bar => used_bars(tab).has(bar))
+  tab.click("Undo")
+  expect used_bars(tab).has("8 m medium BE")
+}
+
+test "on a phone, two idle pairs come down by touch, in either order" {
+  set_time_limit(120s)
+  order = each(["AE", "CF"], ["CG", "AE"])
+  tab = open_blank_tab()
+  tab.add_touch_screen()
+  tab.resize(390, 700)
+  tab.visit("/")
+  tab.click("Job 7: The Elephant")
+  pin(tab, "6 m stout", "A", "6 m medium", "B", "Swing up")
+  pin(tab, "8 m stout", "B", "5 m stout", "C", "Swing right")
+  pin(tab, "4 m medium", "A", "5 m slender", "B", "Swing up")
+  pin(tab, "7 m medium", "C", "3 m stout", "D", "Swing up")
+  pin(tab, "4 m stout", "C", "6 m slender", "F", "Swing down")
+  pin(tab, "7 m stout", "D", "7 m slender", "F", "Swing right")
+  pin(tab, "8 m slender", "F", "3 m medium", "H", "Swing up")
+  pin(tab, "5 m medium", "H", "4 m slender", "I", "Swing right")
+  expect load_test(tab).starts_with("It holds!") and best(tab) == "16 bars ✓"
+  expect joint_at(tab, "Joint G") == "(7.66, 5.22)"
+  kept = joints(tab)
+  for name in order {
+    if name == "CF" { expect joint_at(tab, "Joint F") == "(7.66, 5.22)" }
+    tab.tap(place_of(name))
+    expect not tab.overflows_horizontally(css("html"))
+    expect not tab.overflows_horizontally(css(".bench"))
+    tab.tap("Take down this pair")
+  }
+
+  expect joints(tab) == [0, 1, 2, 3, 5, 7, 8, 9].map(joint => kept[joint])
+  expect used_bars(tab).sorted() == [
+    "3 m medium FG", "3 m stout DE", "4 m slender GH", "5 m medium FH", "5 m stout CD",
+    "6 m medium BC", "6 m stout AC", "7 m medium CE", "7 m slender EF", "7 m stout DF",
+    "8 m slender EG", "8 m stout BD",
+  ]
+  expect prompt(tab).starts_with("Joint H is at the hook point.")
+  expect load_test(tab) == "It holds! | BD 49%" and best(tab) == "12 bars ★"
+}
+
+test "“Take down a pair” ignores the pick, and the keyboard alone takes down the rest" {
+  set_time_limit(60s)
+  tab = build_past_idle_pair()
+  tab.click(place_of("AC"))
+  tab.click("Take down a pair")
+  expect used_bars(tab) == ["5 m medium BD", "6 m slender AC", "7 m medium AD", "8 m slender BC"]
+
+  tab_to(tab, "Bar AD (7 m medium)", "enter")
+  tab_to(tab, "Take down this pair", "enter")
+  expect used_bars(tab) == ["6 m slender AC", "8 m slender BC"]
+  tab_to(tab, place_of("AC"), "space")
+  tab_to(tab, "Take down this pair", "space")
+  expect member_count(tab) == 0 and tab.is_disabled("Load test")
+}
+
+test "a pair that's built on stays, and the bars in the way are named" {
+  tab = open_on(jobs[1], jobs[1].plan)
+  tab.click(place_of("BC"))
+  expect tab.is_disabled("Take down this pair")
+  expect offer(tab)
+    == "AC (9 m stout) and BC (6 m stout) can't come down while CD and CE are pinned to joint C."
+  tab.click("Cancel")
+  take_down(tab, "DE")
+  tab.click(place_of("AC"))
+  expect tab.is_disabled("Take down this pair")
+  expect offer(tab).ends_with("can't come down while CD is pinned to joint C.")
+  tab.click("Cancel")
+  take_down(tab, "CD")
+  take_down(tab, "AC")
+  expect member_count(tab) == 0
+}
+
+test "of two tabs that have each picked a pair, the first to take it down drops the other's pick" {
+  (one, other) = (build_past_idle_pair(), open_tab("/"))
+  other.click(place_of("BE"))
+  expect other.is_enabled("Take down this pair")
+  take_down(one, "AC")
+  wait(1s)
+  expect not other.is_visible("Take down this pair") and used_bars(other) == without_idle_pair
+}
