@@ -12,7 +12,7 @@ import ./verdict
 import ./words
 
 pub view Members(frame: Frame, shape: sag.Shape) {
-  for i, member in frame.members key i {
+  for i, member in frame.members key (game.serials.of_joint[member.to], i % 2) {
     pin = shape.joints[member.from]
     mate = frame.members[i ^ 1]
     reading = game.report.map(report => report.readings[i])
@@ -46,7 +46,7 @@ pub view Members(frame: Frame, shape: sag.Shape) {
 
 // `targets` is every point in the picture that can be pressed.
 pub view Joints(joints: List<Point>, targets: List<Point>) {
-  for joint, at in joints key joint {
+  for joint, at in joints key game.serials.of_joint[joint] {
     <g
       class="joint"
       class.made={joint >= anchor_count}

@@ -11,6 +11,7 @@ import ./job { Job }
 import ./odd_jobs
 import ./progress { Progress }
 import ./salvage
+import ./serials { Serials }
 import ./take_down { take_down }
 import ./triangle { Side }
 
@@ -28,6 +29,7 @@ pub var draft = Draft {}
 pub var picks: Picks? = none
 var moves: List<Move> = saved_moves()
 var history = history_of(@moves)
+pub var serials = Serials(@moves)
 
 // This lasts until the player does something else.
 pub var hint: Hint? = none
@@ -78,7 +80,9 @@ fn load_crane() {
 }
 
 fn follow_other_tab() {
-  if saved_moves() != @moves { load_crane() }
+  if saved_moves() == @moves { return }
+  load_crane()
+  @serials.follow(@moves)
 }
 
 pub fn dismiss_loss() { @saved.change(it => it.has_loss = false) }
@@ -88,6 +92,7 @@ pub fn open(chosen: Job) {
   @job = chosen
   @saved.change(it => it.last_job = chosen.id)
   load_crane()
+  @serials = Serials(@moves)
 }
 
 // Opens the first odd job that isn't done yet.
@@ -227,6 +232,7 @@ task take_the_strain {
 // The pair in hand may name a joint that has gone, so it's put down.
 fn after_change() {
   put_down()
+  @serials.follow(@moves)
   (job_id, crane) = (@job.id, @moves)
   @saved.change(it => it.keep_crane(job_id, crane))
 }

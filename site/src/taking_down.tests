@@ -179,3 +179,15 @@ test "of two tabs that have each picked a pair, the first to take it down drops 
   wait(1s)
   expect not other.is_visible("Take down this pair") and used_bars(other) == without_idle_pair
 }
+
+// A bar or a joint that's drawn afresh swings in or pops up, and can't keep the focus.
+test "what's left standing isn't drawn afresh when an older pair comes back, or goes again" {
+  (after, before) = each(("Bar BD (8 m stout)", "Bar BE (8 m stout)"), ("Joint D", "Joint E"))
+  tab = build_past_idle_pair()
+  take_down(tab, "AC")
+  tab.focus(after)
+  tab.press("ctrl+z")
+  expect tab.is_focused(before)
+  tab.press("ctrl+shift+z")
+  expect tab.is_focused(after)
+}
