@@ -67,8 +67,12 @@ view Rules() {
     "You're shown the new shape, and nothing changes until you press “Make the change”. It's refused"
     " if any pair couldn't be pinned. To drop it, pick the first bar again, or press Cancel or Escape."
   </p>
+  <p>"Undo takes a change back. If one change would finish the job, Hint hands it to you."</p>
+  <h3>"Taking down a pair"</h3>
   <p>
-    "Undo takes a change back. “Take down a pair” removes the newest pair, and leaves the other bars"
-    " as they stand. If one change would finish the job, Hint hands it to you."
+    "Pick either bar of a pair, as you would to change it, and press “Take down this pair”. Both go"
+    " back to the heap, and their joint goes too. Nothing else moves, though later joints move up a"
+    " letter. If other bars are pinned to that joint, take them down first."
   </p>
+  <p>"“Take down a pair” removes the newest, whatever is picked. Undo takes either back."</p>
 }

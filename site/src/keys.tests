@@ -63,3 +63,9 @@ test "the help tells how to change a bar, and closing it leaves the change in ha
   tab.press("escape")
   expect not tab.is_visible("Cancel")
 }
+
+test "the help tells how to take down a pair" {
+  tab = open_tab("/")
+  tab.click("How to play")
+  expect tab.has_text(css("dialog"), "press “Take down this pair”")
+}
