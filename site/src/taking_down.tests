@@ -1,9 +1,11 @@
 // Taking down the pair that the player picks, from the pick to Undo.
 import test_tabs { BrowserTab, css, open_blank_tab, open_tab, wait }
 import ./catalog { jobs }
+import ./frame { Frame }
+import ./helpers { PairCount, random_crane }
 import ./playing {
-  build_by_hints, joint_at, joints, load_test, member_count, open_on, pin, pin_mast, place_of,
-  prompt, tab_to, used_bars,
+  JobIndex, build_by_hints, joint_at, joints, load_test, member_count, open_on, pin, pin_mast,
+  place_of, prompt, tab_to, used_bars,
 }
 
 with test_tabs
@@ -190,4 +192,38 @@ test "what's left standing isn't drawn afresh when an older pair comes back, or 
   expect tab.is_focused(before)
   tab.press("ctrl+shift+z")
   expect tab.is_focused(after)
+}
+
+test "on any crane, a bar's pair is offered unless it's built on, and one undo brings it all back" (
+  index: JobIndex,
+  seed: u16,
+  pairs: PairCount,
+) {
+  set_time_limit(5m)
+  job = jobs[index]
+  crane = random_crane(job.lot, seed, pairs)
+  tab = open_on(job, crane)
+  (places, bars) = (joints(tab), used_bars(tab))
+  members = Frame.built(job.lot, crane).members
+  picked = members[Int(seed) % members.size]
+  letters = "ABCDEFGHIJ".chars.list()
+  gone = letters[picked.to]
+  tab.click(place_of("{letters[picked.from]}{gone}"))
+
+  // The rest goes by the names in the heap, as a player would.
+  names = tab.texts(css(".used .name"))
+  for name in names { expect offer(tab).contains(name) == name.contains("{gone}") }
+  is_built_on = names.any(name => name.starts_with("{gone}"))
+  expect tab.is_disabled("Take down this pair") == is_built_on
+  if is_built_on { return }
+
+  tab.click("Take down this pair")
+  var left = bars.filter(bar => not bar.ends_with("{gone}"))
+  for later in picked.to + 1..letters.size {
+    left = left.map(bar => bar.replace("{letters[later]}", "{letters[later - 1]}"))
+  }
+
+  expect used_bars(tab) == left and joints(tab) == places[..picked.to] + places[picked.to + 1..]
+  tab.click("Undo")
+  expect used_bars(tab) == bars and joints(tab) == places
 }
