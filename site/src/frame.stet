@@ -1,7 +1,9 @@
 // The frame, which grows by one pair of bars and one joint at a time.
 import json { Json }
 import ./bars { Bar }
-import ./geometry { Point, apart_both_ways, distance, leeway, pythagoras }
+import ./geometry {
+  Point, apart_both_ways, distance, is_nearby, leeway, pythagoras, squared_distance,
+}
 import ./lot { Lot, Obstacle, are_apart, bounds }
 import ./triangle { Misfit, Side, apex, misfit, spans, stands_out }
 
@@ -53,7 +55,7 @@ pub type Frame {
   pub readonly members: List<Member>,
 }
   // The anchors never move.
-  claim @joints.size >= 2 and @joints[0] == @lot.anchors.0 and @joints[1] == @lot.anchors.1
+  claim @joints.size >= 2 and identical((@joints[0], @joints[1]), @lot.anchors)
   // Joints stay on the lot, and apart from each other.
   claim every joint in @joints { is_on_lot(joint) }
   claim every later in 0..@joints.size {
@@ -108,9 +110,11 @@ pub fn Frame.built(take lot: Lot, moves: [Move]) -> Frame {
   frame
 }
 
-// This pair has the move's two bars, on its two joints, and swung to its side.
-spec fn Frame.follows(self, pair: Int, move: Move) -> Bool {
+// This pair has the move's two bars, on its two joints, and swung to its side. Where they meet
+// depends on nothing else.
+pub spec fn Frame.follows(self, pair: Int, move: Move) -> Bool {
   0 <= pair < @joints.size - 2
+    and max(move.first.joint, move.second.joint) < 2 + pair
     and @members[2 * pair].is_for(move.first)
     and @members[2 * pair + 1].is_for(move.second)
     and stands_out(
@@ -119,6 +123,15 @@ spec fn Frame.follows(self, pair: Int, move: Move) -> Bool {
       @joints[move.first.joint],
       @joints[move.second.joint],
     )
+    and move.tip_on(@joints[move.first.joint], @joints[move.second.joint]) returns tip
+    and identical(@joints[2 + pair], tip)
+}
+
+// Where the move's two bars would meet, if these were their pins.
+pub spec fn Move.tip_on(self, a: Point, b: Point) -> Point fails Misfit {
+  require is_nearby(a), is_nearby(b), squared_distance(a, b) >= 0.999
+
+  apex(a, @first.bar.length, b, @second.bar.length, @side)
 }
 
 pub fn Frame.pair_count(self) -> Size { @joints.size - anchor_count }
