@@ -75,11 +75,5 @@ proof fn joints_stay(lot: Lot, before: [Move], gone: Size, after: [Move], count:
     identical(rest.joints[joint], whole.joints[former(joint, gone)])
   }
 
-  if count > 2 {
-    joints_stay(lot, before, gone, after, count - 1)
-    (move, was) = (after[count - 3], before[former(count - 1, gone) - 2])
-    prove identical(rest.joints[move.first.joint], whole.joints[was.first.joint])
-    prove identical(rest.joints[move.second.joint], whole.joints[was.second.joint])
-    prove identical(rest.joints[count - 1], whole.joints[former(count - 1, gone)])
-  }
+  if count > 2 { joints_stay(lot, before, gone, after, count - 1) }
 }
