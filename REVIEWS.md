@@ -1,0 +1,40 @@
+# Reviews
+
+## 2027-01-09, at 64db585
+
+### What was tried
+
+The served page was played in a live Chromium, at 1,366 pixels by mouse and keys, and at 390 by touch.
+
+- On random cranes in the seven jobs, about 500 pairs, 140 gaps, 500 changes, 500 take-downs and 400 load tests were compared with a separate model, with Undo and Redo among them. Every joint, name, gap, force, named bar and saved crane agreed.
+- The hints earned the star in odd jobs 1 to 60, 999,999 and 1,000,000. On 300 random cranes of up to 16 bars, no hint or load test took a tenth of a second, or overflowed a phone.
+- Double presses, dragging, Escape in the help and the list, two tabs on one job, going back to a page that another tab had changed, and full storage all behaved.
+
+### Bug: on a phone, the named bar's tag can be out of the picture
+
+On a page 390 pixels wide, in job 6, pin these pairs, run the load test, and let it settle:
+
+1. 5 m medium on A and 4 m stout on B, swung up
+2. 4 m medium on C and 5 m stout on A, down
+3. 6 m slender on B and 7 m stout on D, up
+4. 8 m medium on E and 4 m slender on C, up
+5. 3 m slender on D and 5 m slender on E, up
+6. 7 m slender on E and 6 m stout on F, right
+
+**The right answer:** "BE 160%" can be read in the picture. README.md says that the named bar always has its tag, even if that covers some writing, and that it's the less loaded bar that goes without.
+
+**What it did:** the tag is below the picture's bottom edge. Only a red sliver shows, with none of its text, while tags of 1%, 4%, 13%, 37% and 66% are in full view. The panel and the table do name BE rightly.
+
+A smaller case, at the same width, in job 1: pin 4 m medium on A and 5 m medium on B, up; 8 m stout on C and 6 m slender on A, left; and 7 m medium on C and 8 m slender on D, up. The tag should read "DE 166%". The left edge cuts off the name, leaving "166%".
+
+It's rare, and was seen only on cranes that stand or droop near the picture's edge.
+
+### For the owner to decide
+
+Each was seen, and could be what you want.
+
+- **A saved crane that's cut back goes without a word.** Build job 2 by the hints, change `"length":9` to `"length":8` in the saved text, and reload. There are 0 bars and no notice, and the next pair is saved over the old crane, with no copy kept. README.md says that the page tells when anything is lost. Should that cover this?
+- **The foreman keeps to his plan when two pairs would finish.** In Odd Job 1, pin 6 m slender on A and 4 m medium on B, up. The hints add three more pairs, for 8 bars. Two will do: 7 m slender on A and 4 m stout on C, up, and then 6 m stout on C and 8 m slender on D, up. "How to play" in README.md says that he finishes your crane if two more pairs will do it. Either way earns the star.
+- **A joint can read "0.5 m from the hook point" and not have reached it,** though the rule is "within half a meter". In job 1, pin 7 m medium on B and 6 m slender on A, up; 8 m stout on A and 4 m medium on C, right; and 8 m slender on B and 5 m medium on D, right. E is 0.53 m away.
+
+Three gaps that you've already accepted are as README.md says. A push of 500.34 kg passed a limit of 500, Start over couldn't be undone after a change of job, and a stored best of 0 bars got a star. Its open question, on a pair that's built on, still stands.
