@@ -3,7 +3,7 @@ import ./catalog { jobs }
 import ./frame { Frame }
 import ./geometry { cross, direction }
 import ./helpers { PairCount, random_crane }
-import ./playing { JobIndex, Width, follow_hints, open_on, pin }
+import ./playing { JobIndex, Width, follow_hints, holds, open_on, pin }
 
 with test_tabs
 
@@ -15,6 +15,11 @@ fn run_until_settled(tab: BrowserTab) {
 fn expect_tags_apart(tab: BrowserTab) {
   tags = tab.bounding_boxes(css(".tag"))
   for i, tag in tags { expect not tags[..i].any(other => other.overlaps(tag)) }
+}
+
+fn expect_tags_inside(tab: BrowserTab) {
+  scene = tab.bounding_box(css("#scene"))
+  for tag in tab.bounding_boxes(css(".tag")) { expect holds(scene, tag) }
 }
 
 // Whether none of these tags covers a joint's letter or the hook point's words.
@@ -47,6 +52,42 @@ test "on a phone, the last job's tags leave the hook point and the letters to be
     and tab.texts(css(".joint")).join("") == "ABCDEFGH"
   expect leaves_words_clear(tab, ".tag")
   expect_tags_apart(tab)
+}
+
+test "on a phone, the tag of a named bar that droops out of the picture stays in it" {
+  set_time_limit(60s)
+  tab = open_tab("/")
+  tab.resize(390, 800)
+  tab.click("Job 6: The Bell")
+  pin(tab, "5 m medium", "A", "4 m stout", "B", "Swing up")
+  pin(tab, "4 m medium", "C", "5 m stout", "A", "Swing down")
+  pin(tab, "6 m slender", "B", "7 m stout", "D", "Swing up")
+  pin(tab, "8 m medium", "E", "4 m slender", "C", "Swing up")
+  pin(tab, "3 m slender", "D", "5 m slender", "E", "Swing up")
+  pin(tab, "7 m slender", "E", "6 m stout", "F", "Swing right")
+  run_until_settled(tab)
+  expect tab.is_visible("Bar BE buckles") and tab.texts(css(".tag.worst")) == ["BE 160%"]
+  expect_tags_inside(tab)
+  expect_tags_apart(tab)
+}
+
+test "on a phone, the left edge cuts off no tag" {
+  set_time_limit(60s)
+  tab = open_tab("/")
+  tab.resize(390, 800)
+  pin(tab, "4 m medium", "A", "5 m medium", "B", "Swing up")
+  pin(tab, "8 m stout", "C", "6 m slender", "A", "Swing left")
+  pin(tab, "7 m medium", "C", "8 m slender", "D", "Swing up")
+  run_until_settled(tab)
+  expect tab.texts(css(".tag.worst")) == ["DE 166%"]
+  expect_tags_inside(tab)
+
+  tab.click("Job 7: The Elephant")
+  pin(tab, "7 m medium", "A", "6 m slender", "B", "Swing up")
+  pin(tab, "7 m slender", "A", "5 m medium", "C", "Swing up")
+  run_until_settled(tab)
+  expect tab.texts(css(".tag.worst")) == ["AD 101%"]
+  expect_tags_inside(tab)
 }
 
 fn numbers_in(attribute: Text?) -> List<F64> {

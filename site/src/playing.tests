@@ -114,7 +114,7 @@ pub fn tab_to(tab: BrowserTab, target: Str, key: Str) {
   tab.press(key)
 }
 
-fn holds(outer: BoundingBox, inner: BoundingBox) -> Bool {
+pub fn holds(outer: BoundingBox, inner: BoundingBox) -> Bool {
   outer.x <= inner.x
     and outer.y <= inner.y
     and inner.x + inner.width <= outer.x + outer.width
