@@ -8,6 +8,9 @@ import ./poses
 // The picture steps back for as long as a gap would be outside it.
 pub live shown = picture.around(gap_ends())
 
+// A load test's tags are laid out for the usual picture.
+tested claim if game.report is not none { @shown == picture.usual }
+
 // A smaller picture has larger labels. The style sheets read this as --label-scale.
 pub var label_scale = scale_for_window()
 

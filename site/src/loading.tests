@@ -136,6 +136,7 @@ test "on any crane and at any width, each tag is on its own bar and covers nothi
 
   named = "[data-bar={words.member_name(report.worst().member)}]"
   expect tab.is_visible(css(named)) and tab.count(css(".readings tbody tr")) == 2 * crane.size
+  expect_tags_inside(tab)
   expect_tags_apart(tab)
   if tab.count(css(".tag")) > 1 { expect leaves_words_clear(tab, ".tag:not({named})") }
   for reading in report.readings {

@@ -38,6 +38,11 @@ pub fn point_on(report: Report, shape: Shape, bar: Size, share: F64) -> Point {
 // Each bar's tag, if it has one, from the most loaded to the least. `shape` is the frame once the
 // test has settled.
 pub fn lay_out(report: Report, shape: Shape, hook: Point, label_scale: F64) -> List<Tag?> {
+  // Every tag is wholly inside the picture.
+  claim every found in result {
+    if found is some(tag) { picture.usual.contains(tag.box) }
+  }
+
   // No tag covers another. The named bar has one, and no other covers any writing.
   claim packing.are_apart(result)
   claim result.size > 0 and result[0] is some(named) and named.bar == report.worst_index

@@ -1,5 +1,7 @@
+import random
 import ./catalog { jobs }
 import ./frame { Frame }
+import ./geometry { distance }
 import ./helpers { PairCount, random_crane }
 
 type JobIndex = Int where 0 <= it < 7
@@ -25,6 +27,40 @@ test "a bar only goes without a tag if writing and more loaded bars' tags leave 
     taken = writing_on(shape, job.lot.hook, scale) + harder.map(tag => tag.box)
     expect not places(report, shape, bar, scale).any(tag => is_clear(tag, taken))
   }
+}
+
+// How far a box of this one's size would have to move to be in the picture, from `middle`.
+fn way_in(box: Area, middle: Point) -> F64 {
+  across = max(0.0, (middle.x - 12.0).abs() + box.width() / 2.0 - 12.5)
+  up = max(0.0, (middle.y - 7.25).abs() + box.height() / 2.0 - 8.25)
+  (across * across + up * up).sqrt()
+}
+
+// Few cranes droop out of the picture by themselves, so this one is moved to anywhere around it.
+test "wherever the named bar is, its tag is in the picture, and as near to it as can be" (
+  index: JobIndex,
+  seed: u16,
+  pairs: PairCount,
+) {
+  (job, scale) = (jobs[index], each(1.0, 1.3, 1.8))
+  frame = Frame.built(job.lot, random_crane(job.lot, seed, pairs))
+  report = job.load(frame) else panic("it has no bars")
+  var rng = random.new(Int(seed)), shape = sag.under_load(frame, report, job.weight, 1.0)
+  shift = Point { x: 30.0 * rng.float() - 3.0, y: 22.0 * rng.float() - 4.0 }
+    - point_on(report, shape, report.worst_index, 0.5)
+  for edit joint in shape.joints { joint += shift }
+
+  box = (lay_out(report, shape, job.lot.hook, scale)[0] else panic("it has no tag")).box
+  size = pill(report, report.worst_index)
+  expect (40.0 * box.width()).is_near((size.width + 2.5) * scale, 1e-6)
+  expect (40.0 * box.height()).is_near((size.height + 2.5) * scale, 1e-6)
+  middle = Point { x: (box.left + box.right) / 2.0, y: (box.bottom + box.top) / 2.0 }
+  expect way_in(box, middle) <= 1e-9
+
+  along =
+    List.filled_by(101, step => point_on(report, shape, report.worst_index, F64(step) / 100.0))
+  nearest = along.map(point => distance(point, middle)).min() else panic("there are 101")
+  expect along.all(point => nearest <= way_in(box, point) + 1e-9)
 }
 
 // On a phone, The Elephant's GH is all under its own joints' letters or the hook point's words.
