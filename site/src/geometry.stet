@@ -46,6 +46,8 @@ pub fn cross(a: Point, b: Point) -> F64 { a.x * b.y - a.y * b.x }
 pub fn Area.width(self) -> F64 { @right - @left }
 pub fn Area.height(self) -> F64 { @top - @bottom }
 
+pub fn Area.middle(self) -> Point { Point { x: @left + @right, y: @bottom + @top } / 2.0 }
+
 // A point on an edge counts.
 pub fn Area.has(self, point: Point) -> Bool {
   @left - leeway <= point.x <= @right + leeway and @bottom - leeway <= point.y <= @top + leeway

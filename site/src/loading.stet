@@ -68,7 +68,7 @@ pub view Tags(report: Report, shape: sag.Shape) {
       data-bar={name}
       role="presentation"
       on.click={press_tag(reading.member.bar, shape.joints, event)}
-      transform={moved_to(tags.point_on(report, shape, tag.bar, tag.share))}
+      transform={moved_to(tags.drawn_at(tag, report, shape, @settled, game.strain))}
     >
       <g>
         <rect

@@ -67,6 +67,7 @@ test "on a phone, the tag of a named bar that droops out of the picture stays in
   pin(tab, "7 m slender", "E", "6 m stout", "F", "Swing right")
   run_until_settled(tab)
   expect tab.is_visible("Bar BE buckles") and tab.texts(css(".tag.worst")) == ["BE 160%"]
+  expect_on_its_bar(tab, "BE")
   expect_tags_inside(tab)
   expect_tags_apart(tab)
 }
@@ -79,7 +80,7 @@ test "on a phone, the left edge cuts off no tag" {
   pin(tab, "8 m stout", "C", "6 m slender", "A", "Swing left")
   pin(tab, "7 m medium", "C", "8 m slender", "D", "Swing up")
   run_until_settled(tab)
-  expect tab.texts(css(".tag.worst")) == ["DE 166%"]
+  expect tab.texts(css(".tag.worst")) == ["DE 166%"] and is_against_edge(tab, ".tag.worst")
   expect_tags_inside(tab)
 
   tab.click("Job 7: The Elephant")
@@ -118,7 +119,18 @@ fn expect_on_its_bar(tab: BrowserTab, name: Str) {
   expect -0.1 <= along <= span + 0.1 and aside.is_near(drawn, 0.5)
 }
 
-test "on any crane and at any width, each tag is on its own bar and covers nothing" (
+// Whether the tag's outline touches the picture's edge. Its box leaves the outline out.
+fn is_against_edge(tab: BrowserTab, target: Str) -> Bool {
+  (scene, tag) = (tab.bounding_box(css("#scene")), tab.bounding_box(css(target)))
+  room = min(
+    min(tag.x - scene.x, scene.x + scene.width - tag.x - tag.width),
+    min(tag.y - scene.y, scene.y + scene.height - tag.y - tag.height),
+  )
+
+  room <= 0.065 * tag.height
+}
+
+test "on any crane and at any width, each tag is in view, on its own bar, and covers nothing" (
   index: JobIndex,
   seed: u16,
   pairs: PairCount,
@@ -143,6 +155,9 @@ test "on any crane and at any width, each tag is on its own bar and covers nothi
     name = words.member_name(reading.member)
     if tab.count(css("[data-bar={name}]")) == 0 { continue }
     expect tab.texts(css("[data-bar={name}]"))[0].trim_prefix("{name} ") == "{reading.percent()}%"
+
+    // The edge may hold the named bar's tag back. tags.tests checks that it only does if it must.
+    if reading == report.worst() and is_against_edge(tab, named) { continue }
     expect_on_its_bar(tab, name)
   }
 }

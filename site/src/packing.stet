@@ -1,7 +1,8 @@
 // Fits the load test's tags in among each other.
 import ./geometry { Area }
 
-// The tag of the bar with this index, which is this share of the way along it and covers `box`.
+// The tag of the bar with this index, which goes with the point this share of the way along it, and
+// covers `box`.
 pub data Tag { key bar: Size, share: F64, box: Area }
 
 fn Tag.is_clear_of(self, others: [Tag]) -> Bool {

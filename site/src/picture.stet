@@ -33,6 +33,20 @@ pub fn around(points: [Point]) -> Area {
   }
 }
 
+// The box, moved no further than it takes to be in the usual picture.
+pub fn slid_inside(box: Area) -> Area {
+  claim usual.contains(result)
+
+  left = usual.left.max_ignoring_nan(min(box.left, usual.right - box.width()))
+  bottom = usual.bottom.max_ignoring_nan(min(box.bottom, usual.top - box.height()))
+  Area {
+    left,
+    right: usual.right.min_ignoring_nan(left + box.width()),
+    bottom,
+    top: usual.top.min_ignoring_nan(bottom + box.height()),
+  }
+}
+
 // How many times smaller than usual things look.
 pub fn zoom(shown: Area) -> F64 { shown.width() / usual.width() }
 

@@ -1,6 +1,6 @@
 // Which bars get a tag in the load test, and where. The sizes here are those that the views and
 // their style sheets draw, in the picture's units, with room for a wide font.
-import ./geometry { Area, Point, direction }
+import ./geometry { Area, Point, direction, distance }
 import ./load_test { Report }
 import ./packing { Tag }
 import ./picture { units_per_meter }
@@ -35,6 +35,12 @@ pub fn point_on(report: Report, shape: Shape, bar: Size, share: F64) -> Point {
   from + forward * ((length + give) * share) + upward * steel.bend(length, give, share)
 }
 
+// A tag rides on its bar, and as `strain` runs from 0 to 1, it arrives where it was laid out.
+pub fn drawn_at(tag: Tag, report: Report, shape: Shape, settled: Shape, strain: F64) -> Point {
+  off_its_bar = tag.box.middle() - point_on(report, settled, tag.bar, tag.share)
+  point_on(report, shape, tag.bar, tag.share) + off_its_bar * strain
+}
+
 // Each bar's tag, if it has one, from the most loaded to the least. `shape` is the frame once the
 // test has settled.
 pub fn lay_out(report: Report, shape: Shape, hook: Point, label_scale: F64) -> List<Tag?> {
@@ -56,7 +62,7 @@ pub fn lay_out(report: Report, shape: Shape, hook: Point, label_scale: F64) -> L
   packing.pack(hardest_first(report).map(bar => allowed(report, shape, bar, writing, label_scale)))
 }
 
-// The named bar's tag may cover some writing, if it has to.
+// The named bar's tag may cover some writing if it has to, and as a last resort leave its bar.
 fn allowed(
   report: Report,
   shape: Shape,
@@ -64,7 +70,7 @@ fn allowed(
   writing: [Area],
   label_scale: F64,
 ) -> List<Tag> {
-  claim every tag in result { tag.bar == bar }
+  claim every tag in result { tag.bar == bar and picture.usual.contains(tag.box) }
   claim if bar == report.worst_index {
     result.size > 0
   } else {
@@ -72,8 +78,14 @@ fn allowed(
   }
 
   all = places(report, shape, bar, label_scale)
-  clear = all.filter(tag => is_clear(tag, writing))
-  if clear.is_empty() and bar == report.worst_index { all } else { clear }
+  inside = all.filter(tag => picture.usual.contains(tag.box))
+  clear = inside.filter(tag => is_clear(tag, writing))
+  if bar != report.worst_index or not clear.is_empty() { return clear }
+  if not inside.is_empty() { return inside }
+
+  nearest = all.min_by(tag => distance(tag.box.middle(), picture.slid_inside(tag.box).middle()))
+    else panic("every bar has places")
+  [Tag { ..nearest, box: picture.slid_inside(nearest.box) }]
 }
 
 fn is_clear(tag: Tag, boxes: [Area]) -> Bool { boxes.all(box => not box.overlaps(tag.box)) }
@@ -89,8 +101,8 @@ fn hardest_first(report: Report) -> List<Size> {
   order
 }
 
-// A hundredth of the bar apart, from its middle outward. Those that are partly out of the picture,
-// or over a joint's rim, come last.
+// A hundredth of the bar apart, from its middle outward. Those that are over a joint's rim come
+// last.
 fn places(report: Report, shape: Shape, bar: Size, label_scale: F64) -> List<Tag> {
   claim result.size > 0 and every tag in result { tag.bar == bar }
 
@@ -106,7 +118,7 @@ fn places(report: Report, shape: Shape, bar: Size, label_scale: F64) -> List<Tag
     }
   })
 
-  all.sorted_by(tag => (not picture.usual.contains(tag.box), not is_clear(tag, rims)))
+  all.sorted_by(tag => not is_clear(tag, rims))
 }
 
 // The joints' letters, with room to grow when they're pointed at, and the hook point's words.

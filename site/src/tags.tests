@@ -6,7 +6,7 @@ import ./helpers { PairCount, random_crane }
 
 type JobIndex = Int where 0 <= it < 7
 
-test "a bar only goes without a tag if writing and more loaded bars' tags leave no room on it" (
+test "a bar only goes without a tag if the edge, writing and more loaded bars' tags leave no room" (
   index: JobIndex,
   seed: u16,
   pairs: PairCount,
@@ -25,7 +25,8 @@ test "a bar only goes without a tag if writing and more loaded bars' tags leave 
     })
 
     taken = writing_on(shape, job.lot.hook, scale) + harder.map(tag => tag.box)
-    expect not places(report, shape, bar, scale).any(tag => is_clear(tag, taken))
+    inside = places(report, shape, bar, scale).filter(tag => picture.usual.contains(tag.box))
+    expect not inside.any(tag => is_clear(tag, taken))
   }
 }
 
