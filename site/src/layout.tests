@@ -1,17 +1,23 @@
 // Where the parts of the page are, on screens of different shapes.
 import test_tabs { BoundingBox, BrowserTab, css, open_blank_tab, wait }
-import ./playing { follow_hints, holds }
+import ./catalog { jobs }
+import ./helpers { PairCount, random_crane }
+import ./playing { JobIndex, follow_hints, holds, open_on }
 
 with test_tabs
 
 data Phone { tab: BrowserTab, screen: BoundingBox }
 
+fn sized(tab: BrowserTab, width: Int, height: Int) -> Phone {
+  tab.resize(width, height)
+  Phone { tab, screen: BoundingBox { x: 0.0, y: 0.0, width: F64(width), height: F64(height) } }
+}
+
 fn phone(width: Int, height: Int) -> Phone {
   tab = open_blank_tab()
   tab.add_touch_screen()
-  tab.resize(width, height)
   tab.visit("/")
-  Phone { tab, screen: BoundingBox { x: 0.0, y: 0.0, width: F64(width), height: F64(height) } }
+  sized(tab, width, height)
 }
 
 fn Phone.expect_test_in_view(self) {
@@ -44,4 +50,44 @@ test "on the smallest sideways phone, the largest job's load test plays in view"
   expect sideways.tab.texts(css(".verdict h3")) == ["It holds!"]
   expect sideways.tab.texts(css(".readings td b"))[..2] == ["BD", "49%"]
   sideways.expect_test_in_view()
+}
+
+// A browser's own bars can take 75 pixels of a phone's height.
+type SidewaysWidth = Int where 667 <= it <= 1000
+type SidewaysHeight = Int where 300 <= it <= 500
+type Scroll = Int where 0 <= it <= 1000
+
+test "on any sideways phone, however it's scrolled, any crane's load test plays in view" (
+  index: JobIndex,
+  seed: u16,
+  pairs: PairCount,
+  width: SidewaysWidth,
+  height: SidewaysHeight,
+  scroll: Scroll,
+  is_by_key: Bool,
+) {
+  set_time_limit(60s)
+  job = jobs[index]
+  sideways = sized(open_on(job, random_crane(job.lot, seed, pairs)), width, height)
+  sideways.tab.scroll_by(css(".masthead h1"), 0.0, F64(scroll))
+  expect not sideways.tab.overflows_horizontally(css("html"))
+  if is_by_key { sideways.tab.press("t") } else { sideways.tab.click("Load test") }
+  sideways.expect_test_in_view()
+
+  // A press is turned into meters by the picture's box, so that has to keep the picture's shape.
+  scene = sideways.tab.bounding_box(css("#scene"))
+  expect scene.height.is_near(0.66 * scene.width, 0.1)
+}
+
+test "upright phones and desktops, even low ones, keep their own layouts" {
+  set_time_limit(60s)
+  (width, height, left, picture_width) = each(
+    (390, 844, 0.0, 390.0),
+    (768, 1024, 34.0, 700.0),
+    (900, 600, 100.0, 700.0),
+    (1366, 450, 173.0, 600.0),
+  )
+
+  scene = phone(width, height).tab.bounding_box(css("#scene"))
+  expect (scene.x, scene.width) == (left, picture_width)
 }
