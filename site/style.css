@@ -96,3 +96,26 @@ dialog { width: min(40rem, 100vw - 24px); max-width: none }
   .stage { position: sticky; top: 0; z-index: 5; margin-inline: -10px; border-radius: 0 }
   html { scroll-padding-top: 70vw }
 }
+
+/* On a sideways phone, the picture fits the screen and stays in view while the rest scrolls beside it. */
+@media (max-width: 1000px) and (max-height: 500px) and (orientation: landscape) {
+  .page { max-width: none; padding: 0 8px 8px }
+  .masthead { gap: 6px; padding: 8px 0 }
+  .masthead h1 { font-size: 1.15rem }
+  .brief h2 { font-size: 1.2rem }
+  .facts { gap: 14px }
+
+  .workspace {
+    display: grid;
+    grid-template:
+      "stage brief" auto
+      "stage heap" auto
+      "stage panel" 1fr / minmax(0, calc((100dvh - 16px) * 1000 / 660)) minmax(304px, 1fr);
+    gap: 10px 8px;
+  }
+
+  .stage { position: sticky; top: 8px; align-self: start }
+
+  /* With this in the screen's top half, the masthead has gone, and left room for the whole picture. */
+  #headline { scroll-margin-block: 24px 50dvh }
+}

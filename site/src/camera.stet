@@ -29,9 +29,12 @@ fn ends_of(first: Arm, second: Arm, joints: [Point]) -> List<Point> {
   poses.nearest_ends(joints[first.joint], first.bar.length, joints[second.joint], second.bar.length)
 }
 
-// These are the widths at which style.css changes the layout.
+// These are the sizes at which style.css changes the layout.
+const upright_phone = "(max-width: 560px) and (orientation: portrait)"
+const sideways_phone = "(max-width: 1000px) and (max-height: 500px) and (orientation: landscape)"
+
 fn scale_for_window() -> F64 {
-  if Window.matches_media("(max-width: 560px) and (orientation: portrait)") { return 1.8 }
+  if Window.matches_media(upright_phone) or Window.matches_media(sideways_phone) { return 1.8 }
   if Window.matches_media("(max-width: 900px)") { 1.3 } else { 1.0 }
 }
 

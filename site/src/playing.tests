@@ -9,11 +9,13 @@ import ./progress { Progress }
 pub type JobIndex = Int where 0 <= it < 7
 pub type Width = Int where 320 <= it <= 1920
 
-pub fn open_on(job: Job, crane: [Move]) -> BrowserTab {
+pub fn saved_on(job: Job, crane: [Move]) -> Progress {
   var saved = Progress { last_job: job.id }
   saved.keep_crane(job.id, crane)
-  open_with(saved)
+  saved
 }
+
+pub fn open_on(job: Job, crane: [Move]) -> BrowserTab { open_with(saved_on(job, crane)) }
 
 pub fn open_with(saved: Progress) -> BrowserTab {
   tab = open_blank_tab()

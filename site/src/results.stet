@@ -9,9 +9,12 @@ import ./verdict
 import ./words
 
 pub view Results(report: Report) {
+  // Taking the focus doesn't scroll to a verdict that's partly on the screen already.
+  task show_headline { Window.scroll_into_view("headline") }
+
   <section class="results sheet" class.failed={not report.holds()} aria-label="The load test">
     <div class="verdict" tabindex="-1" autofocus>
-      <h3>{verdict.headline(report, game.frame)}</h3>
+      <h3 id="headline">{verdict.headline(report, game.frame)}</h3>
       <p>{verdict.detail(report)}</p>
       <p class="muted">{verdict.advice(report, game.frame, game.job)}</p>
       if not report.holds() {
