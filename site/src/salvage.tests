@@ -2,7 +2,7 @@ import json
 import test_tabs { BrowserTab, css, open_tab, wait }
 import ./catalog { jobs }
 import ./odd_jobs
-import ./playing { follow_hints, member_count, pin, pin_jib, pin_mast }
+import ./playing { build_by_hints, follow_hints, member_count, pin, pin_jib, pin_mast }
 import ./progress { Progress }
 
 with test_tabs
@@ -68,6 +68,42 @@ test "a first visit says nothing, but one on which nothing can be read says so" 
   pin_jib(tab)
   tab.click("Load test")
   expect tab.is_visible("It holds!")
+}
+
+test "a crane that's cut back keeps its best, and the notice stays until it's dismissed" {
+  tab = build_by_hints("Job 2: The Piano")
+  tab.click("Load test")
+  tab.reload()
+  expect summary(tab) == ["The Piano", "6 bars", "6 bars ★"] and not tab.is_visible(notice)
+
+  damage(tab, `"length":7`, `"length":9`)
+  for _ in 0..2 {
+    tab.reload()
+    expect tab.texts(css(".used .name")).sorted() == ["AC", "BC", "BD", "CD"]
+    expect summary(tab) == ["The Piano", "4 bars", "6 bars ★"] and tab.is_visible(notice)
+  }
+
+  tab.click("Dismiss")
+  tab.reload()
+  expect member_count(tab) == 4 and not tab.is_visible(notice)
+}
+
+test "another job's crane that's cut back is told of when that job is opened, and only once" {
+  tab = build_by_hints("Job 2: The Piano")
+  tab.click("Job 1: Over the Shed")
+  damage(tab, `"length":9`, `"length":8`)
+  tab.reload()
+  tab.click("Job 2: The Piano")
+  expect member_count(tab) == 0 and tab.is_visible(notice)
+
+  tab.click("Dismiss")
+  for job in ["Job 1: Over the Shed", "Job 2: The Piano"] {
+    tab.click(job)
+    expect not tab.is_visible(notice)
+  }
+
+  tab.reload()
+  expect not tab.is_visible(notice)
 }
 
 const played = [jobs[0], jobs[6], odd_jobs.numbered(1)]
