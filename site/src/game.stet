@@ -55,6 +55,9 @@ tested claim if @report is some(report) {
   report.weight == @job.weight and report.readings.map(reading => reading.member) == @frame.members
 }
 
+// No saved bar is missing from the crane without the page saying so.
+tested claim @frame.pair_count() >= @achieved.crane(@job.id).size or @achieved.has_loss
+
 // A change in hand is of a bar that's in the crane, and never goes with a pair or a load.
 tested claim if @picks is some(picks) {
   @frame.member_of(picks.bar) is not none and @draft == Draft {} and not @is_testing

@@ -1,8 +1,10 @@
 import json
 import test_tabs { BrowserTab, css, open_tab, wait }
 import ./catalog { jobs }
+import ./frame { Frame }
+import ./helpers { Attempt, PairCount, pinned_from_scratch, random_crane }
 import ./odd_jobs
-import ./playing { build_by_hints, follow_hints, member_count, pin, pin_jib, pin_mast }
+import ./playing { build_by_hints, follow_hints, member_count, open_with, pin, pin_jib, pin_mast }
 import ./progress { Progress }
 
 with test_tabs
@@ -104,6 +106,51 @@ test "another job's crane that's cut back is told of when that job is opened, an
 
   tab.reload()
   expect not tab.is_visible(notice)
+}
+
+const on_buttons = jobs + [odd_jobs.numbered(1)]
+
+type Button = Int where 0 <= it < 8
+type Arrival = page_load | job_button | other_tab
+
+test "however a saved crane arrives, the notice shows just if a bar is lost, until it's dismissed" (
+  index: Button,
+  seed: u16,
+  pairs: PairCount,
+  stray: Attempt?,
+  place: u8,
+  arrival: Arrival,
+) {
+  set_time_limit(5m)
+  job = on_buttons[index]
+  button = if index < jobs.size { "Job {index + 1}: {job.title}" } else { "Odd jobs" }
+  var crane = random_crane(job.lot, seed, pairs)
+  if stray is some(attempt) {
+    crane.insert(Int(place) % (crane.size + 1), attempt.on(Frame.built(job.lot, crane)))
+  }
+
+  standing = crane[..pinned_from_scratch(job.lot, crane).0.pair_count()]
+  var saved = Progress { last_job: if arrival == :job_button { "odd-2" } else { job.id } }
+  saved.bests["shed"] = 4
+  saved.keep_crane(job.id, if arrival == :other_tab { standing } else { crane })
+  tab = open_with(saved)
+  if arrival == :job_button { tab.click(button) }
+  if arrival == :other_tab {
+    saved.keep_crane(job.id, crane)
+    tab.store(:local, "progress", json.encode(saved))
+    wait(1s)
+  }
+
+  is_lost = standing.size < crane.size
+  expect member_count(tab) == 2 * standing.size and tab.is_visible(notice) == is_lost
+  tab.click(if index == 0 { "Job 2: The Piano" } else { "Job 1: Over the Shed" })
+  tab.reload()
+  expect tab.is_visible(notice) == is_lost
+
+  if is_lost { tab.click("Dismiss") }
+  tab.click(button)
+  expect member_count(tab) == 2 * standing.size and not tab.is_visible(notice)
+  expect read_progress(tab.stored(:local, "progress") else "").bests == saved.bests
 }
 
 const played = [jobs[0], jobs[6], odd_jobs.numbered(1)]
