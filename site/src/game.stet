@@ -55,8 +55,8 @@ tested claim if @report is some(report) {
   report.weight == @job.weight and report.readings.map(reading => reading.member) == @frame.members
 }
 
-// No saved bar is missing from the crane without the page saying so.
-tested claim @frame.pair_count() >= @achieved.crane(@job.id).size or @achieved.has_loss
+// Every bar that's saved for the open job is in the crane, so none is lost just by being left out.
+tested claim @achieved.crane(@job.id) == @moves
 
 // A change in hand is of a bar that's in the crane, and never goes with a pair or a load.
 tested claim if @picks is some(picks) {
@@ -68,6 +68,16 @@ fn saved_moves() -> List<Move> {
   crane = @saved.value.crane(@job.id)
   crane[..Frame.built(@job.lot, crane).pair_count()]
 }
+
+// The crane is saved as it's cut back, so that its loss is told just once. Only the open job's is
+// looked at, since making an odd job is slow.
+fn record_any_loss() {
+  if saved_moves() == @saved.value.crane(@job.id) { return }
+  opened = @job
+  @saved.change(it => it.cut_back(opened))
+}
+
+task check_first_crane { record_any_loss() }
 
 // A crane that was loaded can still be taken down a pair at a time.
 fn history_of(crane: [Move]) -> History<List<Move>> {
@@ -83,6 +93,7 @@ fn load_crane() {
 }
 
 fn follow_other_tab() {
+  record_any_loss()
   if saved_moves() == @moves { return }
   load_crane()
   @serials.follow(@moves)
@@ -94,6 +105,7 @@ pub fn open(chosen: Job) {
   if chosen.id == @job.id { return }
   @job = chosen
   @saved.change(it => it.last_job = chosen.id)
+  record_any_loss()
   load_crane()
   @serials = Serials(@moves)
 }

@@ -10,7 +10,7 @@ pub data Progress {
   cranes: Map<Text, List<Move>> = Map(),
   // The fewest bars with which each job has been finished.
   bests: Map<Text, Size> = Map(),
-  // Some of it couldn't be read, and the player hasn't yet dismissed the notice of that.
+  // Some of it was lost, and the player hasn't yet dismissed the notice of that.
   has_loss: Bool = false,
 }
 
@@ -22,9 +22,26 @@ pub fn Progress.keep_crane(edit self, job_id: Str, take moves: List<Move>) {
   // Nothing else that's saved is touched.
   claim @crane(job_id) == old moves
   claim every id: Text { id == job_id or @cranes.get(id) == (old @cranes).get(id) }
-  claim identical(@bests, old @bests) and @last_job == old @last_job
+  claim identical(@bests, old @bests) and @last_job == old @last_job and @has_loss == old @has_loss
 
   if moves.is_empty() { _ = @cranes.swap_remove(job_id) } else { @cranes[job_id] = moves }
+}
+
+// Drops the first of a job's pairs that the rules refuse, and all that follow it.
+pub fn Progress.cut_back(edit self, job: Job) {
+  spec before = old @crane(job.id)
+  claim @crane(job.id) == before[..Frame.built(job.lot, before).pair_count()]
+
+  // It's a loss just if a bar has gone, and no other crane or any best is touched.
+  claim @has_loss == (old @has_loss or @crane(job.id).size < before.size)
+  claim every id: Text { id == job.id or @cranes.get(id) == (old @cranes).get(id) }
+  claim identical(@bests, old @bests)
+
+  crane = @crane(job.id)
+  standing = Frame.built(job.lot, crane).pair_count()
+  if standing == crane.size { return }
+  @keep_crane(job.id, crane[..standing])
+  @has_loss = true
 }
 
 // It judges the crane for itself, so that no caller can mark a job as done without a lift.

@@ -1,5 +1,5 @@
 import json
-import test_tabs { BrowserTab, css, open_tab, wait }
+import test_tabs { BrowserTab, css, open_blank_tab, open_tab, wait }
 import ./catalog { jobs }
 import ./frame { Frame }
 import ./helpers { Attempt, PairCount, pinned_from_scratch, random_crane }
@@ -106,6 +106,33 @@ test "another job's crane that's cut back is told of when that job is opened, an
 
   tab.reload()
   expect not tab.is_visible(notice)
+}
+
+test "two tabs that open a crane that's cut back tell of it once, and a later loss again" {
+  (one, other) = (build_by_hints("Job 2: The Piano"), open_tab("/"))
+  for (sound, damaged, bars) in [(`"length":7`, `"length":9`, 4), (`"length":9`, `"length":8`, 0)] {
+    damage(one, sound, damaged)
+    one.reload()
+    wait(1s)
+    for tab in [one, other] { expect member_count(tab) == bars and tab.is_visible(notice) }
+    other.click("Dismiss")
+    wait(1s)
+    expect not one.is_visible(notice) and not other.is_visible(notice)
+  }
+}
+
+test "a crane that's cut back is told of, and can be dismissed, when nothing can be saved" {
+  build_by_hints("Job 2: The Piano").close()
+  tab = open_blank_tab()
+  damage(tab, `"length":7`, `"length":9`)
+  tab.set_storage_full(true)
+  tab.visit("/")
+  expect member_count(tab) == 4 and tab.is_visible(notice)
+
+  // The notice that saving failed has a "Dismiss" too.
+  tab.click(css(".loss button"))
+  for job in ["Job 1: Over the Shed", "Job 2: The Piano"] { tab.click(job) }
+  expect member_count(tab) == 4 and not tab.is_visible(notice)
 }
 
 const on_buttons = jobs + [odd_jobs.numbered(1)]
