@@ -185,3 +185,19 @@ test "an odd job that's finished within par earns a star" {
   tab.click("Load test")
   expect tab.has_text(css("body"), "★")
 }
+
+test "the foreman leaves his own crane when two more pairs will do, and par stays as it was" {
+  tab = open_tab("/")
+  tab.click("Odd jobs")
+  pin(tab, "6 m slender", "A", "4 m medium", "B", "Swing up")
+  follow_hints(tab)
+  tab.click("Load test")
+  expect tab.is_visible("It holds!")
+  expect tab.texts(css(".facts dd"))[1..] == ["8 bars", "6 bars", "6 bars ★"]
+
+  tab.click("Next job")
+  follow_hints(tab)
+  tab.click("Load test")
+  expect tab.is_visible("It holds!")
+  expect tab.texts(css(".facts dd"))[1..] == ["10 bars", "6 bars", "6 bars ★"]
+}
