@@ -131,6 +131,66 @@ test "in any job, the hints finish a crane that was begun at random" (
   expect job.is_done_by(follow_hints(job, random_crane(job.lot, seed, pairs)))
 }
 
+// Every frame that one more pair could make.
+fn grown(frame: Frame) -> List<Frame> {
+  var frames = List<Frame>()
+  spare = frame.spare_bars()
+  for later in 1..frame.joints.size {
+    for earlier in 0..later {
+      for first in spare {
+        for second in spare {
+          for side in Side.all {
+            move = pair(first, later, second, earlier, side)
+            _ = frame.check(move) catch _ { continue }
+            var next = copy frame
+            next.pin(move)
+            frames.push(next)
+          }
+        }
+      }
+    }
+  }
+
+  frames
+}
+
+// A slow search, which tries every pair wherever it would land.
+fn can_finish_in(pairs: Size, job: Job, frame: Frame) -> Bool {
+  if pairs > 0 {
+    return grown(frame).any(next => can_finish_in(pairs - 1, job, next))
+  }
+
+  frame.hook_joint() is not none and job.load(frame) is some(report) and report.holds()
+}
+
+type AnyJob = Int where 0 <= it < 200
+
+test "he leads by the fewest pairs if one or two will do, and keeps to his plan if it's as short" (
+  index: AnyJob,
+  seed: u16,
+) {
+  set_time_limit(120s)
+  job = jobs.get(index) else odd_jobs.numbered(index - 6)
+  var rng = random.new(Int(seed))
+  own = job.plan[..rng.below(job.plan.size)].map(move => {
+    if rng.below(2) == 0 { swapped(move) } else { move }
+  })
+
+  for (crane, is_his) in [(own, true), (random_crane(job.lot, seed, 1), false)] {
+    (frame, given) = (Frame.built(job.lot, crane), hint(job, crane))
+    if given is :change(_) { continue }
+    fewest = [1, 2].first_where(pairs => can_finish_in(pairs, job, frame))
+    if fewest is some(pairs) {
+      :pin(move) = given else panic("he hands over no pair")
+      expect can_finish_in(pairs - 1, job, Frame.built(job.lot, crane + [move]))
+    }
+
+    if is_his and (fewest is none or fewest == job.plan.size - crane.size) {
+      expect given == :pin(job.plan[crane.size])
+    }
+  }
+}
+
 // Picking the other bar first rounds each joint differently, which mustn't tip a plan into refusal.
 test "the foreman's crane works whichever bar of each pair is picked first" {
   for job in jobs + [1, 2, 3].map(number => odd_jobs.numbered(number)) {
