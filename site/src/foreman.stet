@@ -39,9 +39,13 @@ pub fn hint(job: Job, moves: [Move]) -> Hint {
   if job.is_done_by(moves) { return :test_it }
   if change_to_finish(job, moves) is some(change) { return :change(change) }
   shared = shared_count(job.plan, moves)
-  if shared == moves.size and job.plan.get(shared) is some(move) { return :pin(move) }
-  if way_to_finish(Frame.built(job.lot, moves), job) is some(move) { return :pin(move) }
-  :take_down(moves.size - shared)
+  quick = way_to_finish(Frame.built(job.lot, moves), job)
+  if shared == moves.size and job.plan.get(shared) is some(move) {
+    is_quicker = quick is some(way) and way.pairs < job.plan.size - shared
+    if not is_quicker { return :pin(move) }
+  }
+
+  if quick is some(way) { :pin(way.next) } else { :take_down(moves.size - shared) }
 }
 
 // A change moves no joint just when its two bars have the same length.
@@ -86,12 +90,18 @@ fn are_alike(a: Move, b: Move) -> Bool {
   a == b or (a.first == b.second and a.second == b.first and a.side != b.side)
 }
 
-// The next move of a crane that finishes the job in one more pair, or else in two.
-fn way_to_finish(frame: Frame, job: Job) -> Move? {
+// This many more pairs would finish the job, starting with `next`.
+data Way { next: Move, pairs: Size }
+
+// A way to finish the job in one more pair, or else in two.
+fn way_to_finish(frame: Frame, job: Job) -> Way? {
   if frame.hook_joint() is not none { return none }
-  last_move(frame, job) else return moves_from(arms(frame)).first_where(move => {
+  if last_move(frame, job) is some(next) { return Way { next, pairs: 1 } }
+  first = try moves_from(arms(frame)).first_where(move => {
     after(frame, move) is some(next) and last_move(next, job) is not none
   })
+
+  Way { next: first, pairs: 2 }
 }
 
 fn last_move(frame: Frame, job: Job) -> Move? {

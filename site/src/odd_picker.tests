@@ -1,6 +1,6 @@
 import json
 import test_tabs { BrowserTab, css, open_blank_tab, open_tab, role, wait }
-import ./playing { follow_hints, member_count, open_with, pin }
+import ./playing { member_count, open_with, open_with_odd_plan, pin }
 import ./progress { Progress }
 
 with test_tabs
@@ -34,11 +34,10 @@ fn title(tab: BrowserTab) -> Text { tab.texts(css(".brief h2")).join("") }
 fn best(tab: BrowserTab) -> Text? { tab.texts(css(".facts dd")).get(3).map(text => copy text) }
 
 test "an odd job that was finished over par can be reopened for its star" {
-  tab = open_tab("/")
+  tab = open_with_odd_plan()
   expect not tab.is_visible("Pick an odd job")
   tab.click("Odd jobs")
   expect offered(tab) == ["1"]
-  follow_hints(tab)
   pin(tab, "7 m stout", "A", "8 m slender", "B", "Swing up")
   tab.click("Load test")
   expect best(tab) == "10 bars ✓"

@@ -4,6 +4,7 @@ import test_tabs { BoundingBox, BrowserTab, css, open_blank_tab, open_tab }
 import ./frame { Move }
 import ./geometry { Point }
 import ./job { Job }
+import ./odd_jobs
 import ./progress { Progress }
 
 pub type JobIndex = Int where 0 <= it < 7
@@ -16,6 +17,12 @@ pub fn saved_on(job: Job, crane: [Move]) -> Progress {
 }
 
 pub fn open_on(job: Job, crane: [Move]) -> BrowserTab { open_with(saved_on(job, crane)) }
+
+// Opens job 1, with the foreman's own crane standing in Odd Job 1. His hints find a smaller one.
+pub fn open_with_odd_plan() -> BrowserTab {
+  job = odd_jobs.numbered(1)
+  open_with(Progress { ..saved_on(job, job.plan), last_job: "" })
+}
 
 pub fn open_with(saved: Progress) -> BrowserTab {
   tab = open_blank_tab()

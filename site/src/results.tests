@@ -1,6 +1,6 @@
 import codec
 import test_tabs { BrowserTab, css, open_tab, wait }
-import ./playing { follow_hints, pin, pin_jib, pin_mast, pin_weak_crane, prompt }
+import ./playing { follow_hints, open_with_odd_plan, pin, pin_jib, pin_mast, pin_weak_crane, prompt }
 
 with test_tabs
 
@@ -39,7 +39,7 @@ test "a sound crane lifts its load, and lists the force in each bar" {
 
 test "every job is tested with its own weight, and shows the forces that it makes" {
   (button, weight, expected) = each(foreman_results)
-  tab = open_tab("/")
+  tab = open_with_odd_plan()
   tab.click(button)
   expect tab.texts(css(".facts dd"))[0] == weight
   follow_hints(tab)
