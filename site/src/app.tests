@@ -1,5 +1,7 @@
 import test_tabs { css, open_blank_tab, open_tab, wait }
-import ./playing { follow_hints, hold, member_count, pin, pin_jib, pin_mast, prompt, used_bars }
+import ./playing {
+  follow_hints, hold, member_count, outcome, pin, pin_jib, pin_mast, place_of, prompt, used_bars,
+}
 
 with test_tabs
 
@@ -30,6 +32,33 @@ test "a pair swings up into a new joint, and its bars leave the heap" {
   expect tab.attribute("Joint C", "transform") == "translate(440 -215.96)"
   expect used_bars(tab) == ["5 m medium BC", "7 m medium AC"]
   expect prompt(tab) == "Pick a bar from the heap."
+}
+
+// The joint is 0.53 m away.
+test "a near miss doesn't read as within half a meter, for a swing, a joint or a change" {
+  tab = open_tab("/")
+  pin(tab, "7 m medium", "B", "6 m slender", "A", "Swing up")
+  pin(tab, "8 m stout", "A", "4 m medium", "C", "Swing right")
+  hold(tab, "8 m slender", "B")
+  hold(tab, "5 m medium", "D")
+  expect tab.texts(css(".swings button")) == ["Swing left", "Swing right"]
+  expect tab.texts(css(".swings small"))
+    == ["9.7 m from the hook point", "0.6 m from the hook point"]
+
+  tab.click("Swing right")
+  tab.click("Joint E")
+  expect tab.texts(css(".slot small")) == ["0.6 m from the hook point"]
+  for name in ["BE", "AD"] { tab.click(place_of(name)) }
+  expect outcome(tab) == "Nearest joint, E: 0.6 m from the hook point"
+}
+
+test "a swing that lands in the ring reads as at the hook point" {
+  tab = open_tab("/")
+  pin_mast(tab)
+  hold(tab, "8 m stout", "B")
+  hold(tab, "4 m medium", "C")
+  expect tab.texts(css(".swings button")) == ["Swing left", "Swing right"]
+  expect tab.texts(css(".swings small")) == ["6.9 m from the hook point", "At the hook point"]
 }
 
 test "each bar is drawn from its pin to its joint, at its own length" {
