@@ -1,9 +1,25 @@
 import ./bars { stout }
 import ./draft { Slot }
+import ./helpers { test_lot }
 import ./lot { house, tower, wires }
 
 expect joint_name(0) == "A" and joint_name(9) == "J"
 expect gap(1.236) == "1.24 m" and gap(0.004) == "under 0.01 m"
+
+// Each distance is halfway between two millimeters, so that none is a tie to round.
+test "a point reads as within half a meter of the hook point just when it's there" (degrees: u16) {
+  (frame, angle) = (Frame(test_lot()), F64(degrees).to_radians())
+  for meters in [0.500001] + List.filled_by(2000, step => (F64(step) + 0.5) / 1000.0) {
+    said = nearness(frame, frame.lot.hook + Point { x: angle.cos(), y: angle.sin() } * meters)
+    expect (said == "At the hook point") == (meters <= 0.5)
+    if meters <= 0.5 { continue }
+
+    // It's the nearest tenth that's outside the ring.
+    figure = said.strip_suffix(" m from the hook point")?.to_float() else panic("it has no figure")
+    expect figure > 0.5
+    expect if meters < 0.6 { figure == 0.6 } else { figure.is_near(meters, 0.05) }
+  }
+}
 
 fn swing_to(x: F64, y: F64) -> Swing { Swing { side: :left, tip: Point { x, y }, refusal: none } }
 
