@@ -4,6 +4,7 @@ import ./change { Change, Snag }
 import ./draft { Draft, Swing }
 import ./frame { Frame, Member, Refusal }
 import ./geometry { Point, distance }
+import ./lot { hook_radius }
 import ./triangle { Misfit }
 
 pub fn joint_name(joint: Size) -> Text { "{Char(u8('A' + joint))}" }
@@ -45,9 +46,12 @@ pub fn refusal(reason: Refusal) -> Text {
   }
 }
 
+// A miss is never rounded down to the ring's own half meter.
+const least_miss = hook_radius + 0.1
+
 pub fn nearness(frame: Frame, point: Point) -> Text {
   if frame.lot.is_at_hook(point) { return "At the hook point" }
-  "{distance(point, frame.lot.hook).to_fixed(1)} m from the hook point"
+  "{max(distance(point, frame.lot.hook), least_miss).to_fixed(1)} m from the hook point"
 }
 
 // Names a swing by where it ends up, compared with the other one.
