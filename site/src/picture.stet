@@ -33,7 +33,8 @@ pub fn around(points: [Point]) -> Area {
   }
 }
 
-// The box, moved no further than it takes to be in the usual picture.
+// The box, moved no further than it takes to be in the usual picture. Its far edges are held in
+// too, so that neither rounding nor an endless width can put them over.
 pub fn slid_inside(box: Area) -> Area {
   claim usual.contains(result)
 

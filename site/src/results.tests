@@ -1,6 +1,8 @@
 import codec
 import test_tabs { BrowserTab, css, open_tab, wait }
-import ./playing { follow_hints, open_with_odd_plan, pin, pin_jib, pin_mast, pin_weak_crane, prompt }
+import ./playing {
+  follow_hints, open_with_odd_plan, pin, pin_jib, pin_mast, pin_weak_crane, prompt,
+}
 
 with test_tabs
 
