@@ -230,6 +230,19 @@ test "the foreman's change isn't made for the player, who can try another replac
   expect prompt(tab) == "BD (8 m slender) would be replaced by the 6 m slender bar."
 }
 
+test "keys with nothing to act on, and the open job's own button, leave a change and its undo" {
+  tab = open_tab("/")
+  pin_weak_crane(tab)
+  tab.click("Hint")
+  for key in ["s", "ctrl+shift+z"] { tab.press(key) }
+  tab.click("Job 1: Over the Shed")
+  expect prompt(tab)
+    == "The foreman hands you this change. BD (8 m slender) would be replaced by the 8 m stout bar."
+
+  for step in ["Make the change", "Job 1: Over the Shed", "Undo"] { tab.click(step) }
+  expect member_count(tab) == 4 and used_bars(tab).has("8 m slender BD")
+}
+
 test "where no change would finish the job he takes pairs down, and the keyboard alone makes one" {
   set_time_limit(60s)
   tab = open_tab("/")

@@ -1,6 +1,7 @@
 import test_tabs { css, open_tab, wait }
 import ./playing {
-  follow_hints, hold, member_count, pin, pin_jib, pin_mast, place_of, prompt, used_bars,
+  build_by_hints, follow_hints, hold, load_test, member_count, pin, pin_jib, pin_mast, place_of,
+  prompt, used_bars,
 }
 
 with test_tabs
@@ -165,6 +166,14 @@ test "a hint takes nothing down by itself, and goes when the player moves on" {
   expect not prompt(tab).contains("foreman")
 }
 
+test "the last listed job leads to the first odd job, with nothing to undo" {
+  tab = build_by_hints("Job 7: The Elephant")
+  tab.click("Load test")
+  tab.click("Next job")
+  expect tab.texts(css(".brief h2")) == ["Odd Job 1"]
+  expect tab.texts(css(".facts dd")) == ["400 kg", "8 bars", "0 bars"] and tab.is_disabled("Undo")
+}
+
 test "an odd job is kept through a reload, and finishing it leads to the next" {
   tab = open_tab("/")
   tab.click("Odd jobs")
@@ -200,4 +209,17 @@ test "the foreman leaves his own crane when two more pairs will do, and par stay
   tab.click("Load test")
   expect tab.is_visible("It holds!")
   expect tab.texts(css(".facts dd"))[1..] == ["10 bars", "6 bars", "6 bars ★"]
+}
+
+test "from his own first pair in Odd Job 1, the foreman hands over the two that finish it" {
+  tab = open_tab("/")
+  tab.click("Odd jobs")
+  pin(tab, "6 m slender", "A", "4 m medium", "B", "Swing up")
+  tab.click("Hint")
+  expect tab.texts(css(".slot b")) == ["7 m slender", "on joint A", "4 m stout", "on joint C"]
+  tab.click("Swing up")
+  tab.click("Hint")
+  expect tab.texts(css(".slot b")) == ["6 m stout", "on joint C", "8 m slender", "on joint D"]
+  tab.click("Swing up")
+  expect load_test(tab) == "It holds! | BC 42%"
 }

@@ -3,7 +3,7 @@ import ./catalog { jobs }
 import ./frame { Frame }
 import ./geometry { cross, direction }
 import ./helpers { PairCount, random_crane }
-import ./playing { JobIndex, Width, follow_hints, holds, open_on, pin }
+import ./playing { JobIndex, Width, follow_hints, holds, open_on, pin, prompt }
 
 with test_tabs
 
@@ -89,6 +89,22 @@ test "on a phone, the left edge cuts off no tag" {
   run_until_settled(tab)
   expect tab.texts(css(".tag.worst")) == ["AD 101%"]
   expect_tags_inside(tab)
+}
+
+test "a bar that snaps is drawn in two pieces, and its tag picks it" {
+  set_time_limit(60s)
+  tab = open_tab("/")
+  tab.click("Job 7: The Elephant")
+  pin(tab, "3 m medium", "A", "6 m slender", "B", "Swing up")
+  pin(tab, "4 m medium", "A", "6 m stout", "B", "Swing up")
+  pin(tab, "7 m stout", "C", "6 m medium", "D", "Swing down")
+  run_until_settled(tab)
+  expect tab.is_visible("Bar BC snaps")
+  expect tab.has_text(css(".verdict"), "Its pull of 3,450 kg is 115% of the 3,000 kg it can take.")
+  expect (tab.attribute(css("[data-name=BC] .paint"), "d") else "").count("M") == 2
+  expect tab.texts(css(".tag.worst")) == ["BC 115%"]
+  tab.click(css(".tag.worst"))
+  expect prompt(tab).starts_with("Pick a spare bar to replace BC (6 m slender),")
 }
 
 fn numbers_in(attribute: Text?) -> List<F64> {

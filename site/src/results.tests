@@ -1,7 +1,8 @@
 import codec
 import test_tabs { BrowserTab, css, open_tab, wait }
 import ./playing {
-  follow_hints, open_with_odd_plan, pin, pin_jib, pin_mast, pin_weak_crane, prompt,
+  build_by_hints, follow_hints, joint_at, open_with_odd_plan, pin, pin_jib, pin_mast,
+  pin_weak_crane, prompt,
 }
 
 with test_tabs
@@ -212,6 +213,37 @@ test "a test from short of the hook point is only a trial" {
   expect tab.texts(css(".trial-weight")) == ["500 kg"]
   wait(3s)
   expect load_place(tab) == "translate(600 -68)"
+}
+
+test "keys with nothing to act on leave the load hanging, and picking a bar sets it down" {
+  tab = build_by_hints("Job 1: Over the Shed")
+  tab.click("Load test")
+  wait(3s)
+  expect joint_at(tab, css(".load")) == "(14.67, 6.00)"
+  for key in ["t", "s", "ctrl+shift+z"] {
+    tab.press(key)
+    wait(100ms)
+    expect tab.is_visible("It holds!") and joint_at(tab, css(".load")) == "(14.67, 6.00)"
+  }
+
+  tab.click("6 m slender bar")
+  expect tab.count(css(".tag")) == 0 and load_place(tab) == "translate(600 -68)"
+  expect tab.texts(css(".facts dd"))[3] == "4 bars ★"
+  expect prompt(tab) == "Pick a joint to pin the 6 m slender bar to."
+
+  // The next test lifts it from the street again.
+  tab.click("Load test")
+  expect load_place(tab) == "translate(600 -68)"
+  wait(3s)
+  expect joint_at(tab, css(".load")) == "(14.67, 6.00)"
+}
+
+test "with reduced motion, the load is lifted at once" {
+  tab = build_by_hints("Job 1: Over the Shed")
+  tab.set_reduced_motion(true)
+  tab.click("Load test")
+  wait(50ms)
+  expect joint_at(tab, css(".load")) == "(14.67, 6.00)"
 }
 
 test "a report never outlasts the frame that it's about" {

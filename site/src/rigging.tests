@@ -6,7 +6,9 @@ import ./draft { Draft }
 import ./frame { Frame, Move, pair }
 import ./helpers { PairCount, random_crane }
 import ./job { Job }
-import ./playing { JobIndex, Width, expect_gap_in_view, hold, open_on }
+import ./playing {
+  JobIndex, Width, build_by_hints, expect_gap_in_view, hold, holds, open_on, place_of,
+}
 import ./triangle { Misfit }
 import ./words { bar_name, joint_name }
 
@@ -116,4 +118,22 @@ test "a gap is in view beyond the street, the sky and the lot's far side" {
   hold(tab, second, on_second)
   expect tab.attribute(css("#scene"), "viewBox") != "-20 -620 1000 660"
   expect_gap_in_view(tab)
+}
+
+test "a swing that's below the street has no label in the picture" {
+  tab = open_on(jobs[2], [])
+  hold(tab, "8 m stout", "A")
+  hold(tab, "5 m stout", "B")
+  expect tab.texts(css(".swings small")) == ["Hits a building", "Below the street"]
+  expect tab.texts(css(".label")) == ["Hits a building"]
+}
+
+test "a change that's refused far below the street has its label inside the usual picture" {
+  set_time_limit(60s)
+  tab = build_by_hints("Job 2: The Piano")
+  tab.resize(each(390, 1366), 800)
+  for name in ["AC", "CD"] { tab.click(place_of(name)) }
+  expect tab.texts(css(".label")) == ["Below the street"]
+  expect holds(tab.bounding_box(css("#scene")), tab.bounding_box(css(".label")))
+  expect tab.attribute(css("#scene"), "viewBox") == "-20 -620 1000 660"
 }

@@ -90,6 +90,19 @@ test "a crane that's cut back keeps its best, and the notice stays until it's di
   expect member_count(tab) == 4 and not tab.is_visible(notice)
 }
 
+test "undo and redo reach only the pairs that are left of a crane that's cut back" {
+  tab = build_by_hints("Job 2: The Piano")
+  damage(tab, `"length":7`, `"length":9`)
+  tab.reload()
+  expect member_count(tab) == 4 and tab.is_disabled("Redo")
+  for (step, bars) in [("Undo", 2), ("Undo", 0), ("Redo", 2), ("Redo", 4)] {
+    tab.click(step)
+    expect member_count(tab) == bars
+  }
+
+  expect tab.is_disabled("Redo") and tab.is_visible(notice)
+}
+
 test "another job's crane that's cut back is told of when that job is opened, and only once" {
   tab = build_by_hints("Job 2: The Piano")
   tab.click("Job 1: Over the Shed")

@@ -173,6 +173,15 @@ test "a pair that's built on stays, and the bars in the way are named" {
   expect member_count(tab) == 0
 }
 
+test "three bars in the way are all named, though one carries nothing" {
+  tab = build_by_hints("Job 2: The Piano")
+  pin(tab, "4 m slender", "A", "7 m medium", "C", "Swing up")
+  tab.click(place_of("BC"))
+  expect tab.is_disabled("Take down this pair")
+  expect offer(tab)
+    == "AC (9 m stout) and BC (6 m stout) can't come down while CD, CE and CF are pinned to joint C."
+}
+
 test "of two tabs that have each picked a pair, the first to take it down drops the other's pick" {
   (one, other) = (build_past_idle_pair(), open_tab("/"))
   other.click(place_of("BE"))
