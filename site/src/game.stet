@@ -1,5 +1,4 @@
 // The state of the game, and all that a player can do to it.
-import storage
 import extra/undo { History }
 import ./bars { Bar }
 import ./catalog
@@ -9,25 +8,19 @@ import ./foreman { Hint }
 import ./frame { Frame, Move }
 import ./job { Job }
 import ./odd_jobs
-import ./progress { Progress }
-import ./salvage
+import ./saving
 import ./serials { Serials }
 import ./take_down { take_down }
 import ./triangle { Side }
 
 const strain_ms = 1600.0
 
-live saved = storage.slot(
-  "progress",
-  Progress {},
-  from_text: text => salvage.read_progress(text),
-  on.outside_change: follow_other_tab(),
-)
+live saved = saving.saved_progress(on.outside_change: follow_other_tab())
 
-pub var job: Job = catalog.find(@saved.value.last_job) else catalog.jobs[0]
+pub var job: Job = catalog.find(@saved.progress.last_job) else catalog.jobs[0]
 pub var draft = Draft {}
 pub var picks: Picks? = none
-var moves: List<Move> = saved_moves()
+var moves: List<Move> = []
 var history = history_of(@moves)
 pub var serials = Serials(@moves)
 
@@ -38,7 +31,7 @@ var is_testing = false
 // How far the picture has got with showing the test, from 0 to 1. The report doesn't wait for it.
 pub var strain = 0.0
 
-pub live achieved = @saved.value
+pub live achieved = @saved.progress
 pub live frame = Frame.built(@job.lot, @moves)
 pub live outlook = @draft.outlook(@frame)
 pub live change = @picks?.change()
@@ -63,21 +56,8 @@ tested claim if @picks is some(picks) {
   @frame.member_of(picks.bar) is not none and @draft == Draft {} and not @is_testing
 }
 
-// Leaves out any moves that the rules no longer allow.
-fn saved_moves() -> List<Move> {
-  crane = @saved.value.crane(@job.id)
-  crane[..Frame.built(@job.lot, crane).pair_count()]
-}
-
-// The crane is saved as it's cut back, so that its loss is told just once. Only the open job's is
-// looked at, since making an odd job is slow.
-fn record_any_loss() {
-  if saved_moves() == @saved.value.crane(@job.id) { return }
-  opened = @job
-  @saved.change(it => it.cut_back(opened))
-}
-
-task check_first_crane { record_any_loss() }
+// This runs before the page is first drawn.
+task start { put_up_saved_crane() }
 
 // A crane that was loaded can still be taken down a pair at a time.
 fn history_of(crane: [Move]) -> History<List<Move>> {
@@ -86,28 +66,29 @@ fn history_of(crane: [Move]) -> History<List<Move>> {
   steps
 }
 
-fn load_crane() {
-  @moves = saved_moves()
+fn put_up_saved_crane() {
+  @moves = @saved.load_crane(@job)
   @history = history_of(@moves)
+  @serials = Serials(@moves)
   put_down()
 }
 
 fn follow_other_tab() {
-  record_any_loss()
-  if saved_moves() == @moves { return }
-  load_crane()
+  crane = @saved.load_crane(@job)
+  if crane == @moves { return }
+  @moves = crane
+  @history = history_of(@moves)
   @serials.follow(@moves)
+  put_down()
 }
 
-pub fn dismiss_loss() { @saved.change(it => it.has_loss = false) }
+pub fn dismiss_loss() { @saved.dismiss_loss() }
 
 pub fn open(chosen: Job) {
   if chosen.id == @job.id { return }
   @job = chosen
-  @saved.change(it => it.last_job = chosen.id)
-  record_any_loss()
-  load_crane()
-  @serials = Serials(@moves)
+  @saved.keep_last_job(chosen)
+  put_up_saved_crane()
 }
 
 // Opens the first odd job that isn't done yet.
@@ -222,10 +203,7 @@ pub fn start_test() {
   if @is_testing or @frame.members.is_empty() { return }
   put_down()
   @is_testing = true
-  if @is_lifting {
-    (lifted, crane) = (@job, @moves)
-    @saved.change(it => it.record_test(lifted, crane))
-  }
+  if @is_lifting { @saved.record_test(@job, @moves) }
 }
 
 pub fn end_test() {
@@ -248,6 +226,5 @@ task take_the_strain {
 fn after_change() {
   put_down()
   @serials.follow(@moves)
-  (job_id, crane) = (@job.id, @moves)
-  @saved.change(it => it.keep_crane(job_id, crane))
+  @saved.keep_crane(@job, @moves)
 }
