@@ -1,45 +1,40 @@
 // The state of the game, and all that a player can do to it.
-import extra/undo { History }
 import ./bars { Bar }
 import ./catalog
 import ./change { Picks }
 import ./draft { Choice, Draft }
 import ./foreman { Hint }
-import ./frame { Frame, Move }
+import ./frame { Frame }
 import ./job { Job }
 import ./odd_jobs
 import ./saving
 import ./serials { Serials }
 import ./take_down { take_down }
+import ./timeline { Timeline }
 import ./triangle { Side }
-
-const strain_ms = 1600.0
 
 live saved = saving.saved_progress(on.outside_change: follow_other_tab())
 
 pub var job: Job = catalog.find(@saved.progress.last_job) else catalog.jobs[0]
 pub var draft = Draft {}
 pub var picks: Picks? = none
-var moves: List<Move> = []
-var history = history_of(@moves)
-pub var serials = Serials(@moves)
+var timeline = Timeline([])
+pub var serials = Serials([])
 
 // This lasts until the player does something else.
 pub var hint: Hint? = none
-var is_testing = false
-
-// How far the picture has got with showing the test, from 0 to 1. The report doesn't wait for it.
-pub var strain = 0.0
+pub var is_testing = false
 
 pub live achieved = @saved.progress
+live moves = @timeline.moves
 pub live frame = Frame.built(@job.lot, @moves)
 pub live outlook = @draft.outlook(@frame)
 pub live change = @picks?.change()
 pub live prospect = @change.map(it => it.prospect(@job.lot, @moves))
 pub live report = if @is_testing { @job.load(@frame) } else { none }
 pub live is_lifting = @report is some(report) and report.finishes(@frame)
-pub live can_undo = @history.can_undo()
-pub live can_redo = @history.can_redo()
+pub live can_undo = @timeline.can_undo()
+pub live can_redo = @timeline.can_redo()
 
 // The picture and the report are always of the open job, and of the crane as it stands.
 tested claim @frame.lot == @job.lot and @frame.pair_count() == @moves.size
@@ -59,16 +54,8 @@ tested claim if @picks is some(picks) {
 // This runs before the page is first drawn.
 task start { put_up_saved_crane() }
 
-// A crane that was loaded can still be taken down a pair at a time.
-fn history_of(crane: [Move]) -> History<List<Move>> {
-  var steps = History<List<Move>>.new()
-  for count in 0..crane.size { steps.record(crane[..count]) }
-  steps
-}
-
 fn put_up_saved_crane() {
-  @moves = @saved.load_crane(@job)
-  @history = history_of(@moves)
+  @timeline = Timeline(@saved.load_crane(@job))
   @serials = Serials(@moves)
   put_down()
 }
@@ -76,8 +63,7 @@ fn put_up_saved_crane() {
 fn follow_other_tab() {
   crane = @saved.load_crane(@job)
   if crane == @moves { return }
-  @moves = crane
-  @history = history_of(@moves)
+  @timeline = Timeline(crane)
   @serials.follow(@moves)
   put_down()
 }
@@ -158,19 +144,19 @@ pub fn ask_foreman() {
 pub fn swing(side: Side) {
   move = @draft.move(side) else return
   _ = @frame.check(move) catch _ { return }
-  @history.change(edit @moves, it => it.push(move))
+  @timeline.step(it => it.push(move))
   after_change()
 }
 
 pub fn make_change() {
   chosen = @change else return
   lot = @job.lot
-  @history.change(edit @moves, it => chosen.make(lot, edit it)) catch _ { return }
+  @timeline.step(it => chosen.make(lot, edit it)) catch _ { return }
   after_change()
 }
 
-pub fn take_down_pair() {
-  @history.change(edit @moves, it => _ = it.pop())
+pub fn take_down_newest_pair() {
+  @timeline.step(it => _ = it.pop())
   after_change()
 }
 
@@ -182,21 +168,21 @@ pub fn picked_pair() -> Size? {
 
 pub fn take_down_picked_pair() {
   joint = picked_pair() else return
-  @history.change(edit @moves, it => take_down(edit it, joint)) catch _ { return }
+  @timeline.step(it => take_down(edit it, joint)) catch _ { return }
   after_change()
 }
 
 pub fn start_over() {
-  @history.change(edit @moves, it => it.clear())
+  @timeline.step(it => it.clear())
   after_change()
 }
 
 pub fn undo() {
-  if @history.undo(edit @moves) { after_change() }
+  if @timeline.undo() { after_change() }
 }
 
 pub fn redo() {
-  if @history.redo(edit @moves) { after_change() }
+  if @timeline.redo() { after_change() }
 }
 
 pub fn start_test() {
@@ -206,21 +192,7 @@ pub fn start_test() {
   if @is_lifting { @saved.record_test(@job, @moves) }
 }
 
-pub fn end_test() {
-  @is_testing = false
-  @strain = 0.0
-}
-
-task take_the_strain {
-  run while @is_testing
-
-  if Window.matches_media("(prefers-reduced-motion: reduce)") { @strain = 1.0 }
-  start = await Window.next_frame()
-  while @strain < 1.0 {
-    time = min(((await Window.next_frame()) - start) / strain_ms, 1.0)
-    @strain = time * time * (3.0 - 2.0 * time)
-  }
-}
+pub fn end_test() { @is_testing = false }
 
 // The pair in hand may name a joint that has gone, so it's put down.
 fn after_change() {

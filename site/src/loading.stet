@@ -8,6 +8,7 @@ import ./hand
 import ./load_test { Report }
 import ./picture { head_radius, moved_to, touch_radius, units }
 import ./sag
+import ./strain
 import ./tags
 import ./verdict
 import ./words
@@ -21,7 +22,7 @@ pub view Load(joints: List<Point>) {
   live hung_from = game.report.map(report => joints[report.loaded])
 
   if @hung_from is some(joint) and game.frame.hook_joint() is not none {
-    lift = if game.is_lifting { game.strain } else { 0.0 }
+    lift = if game.is_lifting { strain.level } else { 0.0 }
     at = resting_place() + (joint - Point { y: rope } - resting_place()) * lift
     <path class="cable" d={picture.path([joint, at])}/>
     <g class="load" transform={moved_to(at)}>
@@ -68,7 +69,7 @@ pub view Tags(report: Report, shape: sag.Shape) {
       data-bar={name}
       role="presentation"
       on.click={press_tag(reading.member.bar, shape.joints, event)}
-      transform={moved_to(tags.drawn_at(tag, report, shape, @settled, game.strain))}
+      transform={moved_to(tags.drawn_at(tag, report, shape, @settled, strain.level))}
     >
       <g>
         <rect

@@ -11,6 +11,7 @@ import ./preview { Preview }
 import ./rigging
 import ./sag
 import ./scenery { Scenery }
+import ./strain
 
 // Every point in the picture that can be pressed.
 fn targets() -> List<Point> {
@@ -20,7 +21,7 @@ fn targets() -> List<Point> {
 
 pub view Scene() {
   live shape = if game.report is some(report) {
-    sag.under_load(game.frame, report, game.job.weight, game.strain)
+    sag.under_load(game.frame, report, game.job.weight, strain.level)
   } else {
     sag.at_rest(game.frame)
   }

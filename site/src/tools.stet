@@ -10,7 +10,7 @@ pub view Tools() {
     <button disabled={not game.can_redo} on.click={game.redo()}>
       <Icon name={icons.redo_2}/>"Redo"
     </button>
-    <button disabled={game.frame.members.is_empty()} on.click={game.take_down_pair()}>
+    <button disabled={game.frame.members.is_empty()} on.click={game.take_down_newest_pair()}>
       <Icon name={icons.minus}/>"Take down a pair"
     </button>
     <button disabled={game.frame.members.is_empty()} on.click={game.start_over()}>
