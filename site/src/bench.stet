@@ -1,57 +1,42 @@
 // The panel for the pair or the change in progress, which says what to do next.
 import icons { Icon }
 import ./bars { Bar }
-import ./change { Prospect }
+import ./change { Picks, Prospect }
 import ./draft { Draft, Slot, Swing }
 import ./foreman { Hint }
 import ./game
 import ./triangle { Side }
 import ./words
 
+// What the panel says. With `invites_test`, the load test's button stands out.
+data Wording { label: Text, prompt: Text, is_refusal: Bool = false, invites_test: Bool = false }
+
+// A pair and a change share the status lines, since a screen reader only announces what changes in
+// lines that were already there.
 pub view Bench() {
-  <section
-    class="bench sheet"
-    aria-label={if game.picks is none { "The next pair" } else { "The change" }}
-  >
-    <div class="slots">
-      if game.picks is some(picks) {
-        <PickCard bar={picks.bar}/>
-        <Icon name={icons.arrow_left_right}/>
-        <PickCard bar={picks.replacement}/>
-      } else {
-        <SlotCard slot={game.draft.first}/>
-        <PairButtons/>
-        <SlotCard slot={game.draft.second}/>
-      }
-    </div>
+  live wording = match game.activity {
+    :change(picks) => change_wording(picks)
+    else => pair_wording()
+  }
+
+  <section class="bench sheet" aria-label={@wording.label}>
+    if game.activity is :change(picks) { <ChangeCards picks={picks}/> } else { <PairCards/> }
     <div class="status-lines" role="status">
-      <p class="prompt" class.refusal={is_refused()}>{prompt()}</p>
+      <p class="prompt" class.refusal={@wording.is_refusal}>
+        {game.hint.map(hint => hint_text(hint)) else @wording.prompt}
+      </p>
       if game.prospect is some(prospect) { <Outcome prospect={prospect}/> }
     </div>
-    if game.picks is not none { <ChangeButtons/> }
-    if game.picked_pair() is some(joint) { <TakeDown joint={joint}/> }
-    if game.outlook is :meets(swings) {
-      <div class="swings">
-        for i, swing in swings { <SwingButton swing={swing} other={swings[1 - i]}/> }
-      </div>
-    }
+    if game.activity is :change(picks) { <ChangeButtons picks={picks}/> } else { <SwingButtons/> }
   </section>
   <button
     class="load-test"
-    class.primary={game.frame.hook_joint() is not none and game.picks is none}
+    class.primary={@wording.invites_test}
     disabled={game.frame.members.is_empty()}
     on.click={game.start_test()}
   >
     <Icon name={icons.weight}/>"Load test"
   </button>
-}
-
-fn is_refused() -> Bool {
-  match game.outlook {
-    :unfinished => false
-    :misfit(_) => true
-    :meets(swings) => swings.all(swing => swing.refusal is not none)
-  }
 }
 
 fn hint_text(hint: Hint) -> Text {
@@ -69,23 +54,43 @@ fn hinted_swing(side: Side) -> Text {
   if one.side == side { words.swing_name(one, other) } else { words.swing_name(other, one) }
 }
 
-fn prompt() -> Text {
-  if game.hint is some(hint) { return hint_text(hint) }
-  if game.change is some(chosen) { return words.what_changes(game.frame, chosen) }
-  if game.picks is some(picks) {
-    return "Pick a spare bar to replace {words.bar_in(game.frame, picks.bar)},"
-      + " or another bar of the crane to exchange it with."
-  }
+// The next pair
 
+fn pair_wording() -> Wording {
+  Wording {
+    label: "The next pair",
+    prompt: pair_prompt(),
+    is_refusal: is_pair_refused(),
+    invites_test: game.frame.hook_joint() is not none,
+  }
+}
+
+fn pair_prompt() -> Text {
   match game.outlook {
     :unfinished if game.draft == Draft {} and game.frame.hook_joint() is some(joint) =>
       "Joint {words.joint_name(joint)} is at the hook point. Will it take the load?"
     :unfinished => words.prompt(game.draft)
     :misfit(reason) => words.misfit(reason)
-    :meets(_) if is_refused() =>
+    :meets(_) if is_pair_refused() =>
       "These bars meet, but there's no room on either side. Try another bar or joint."
     :meets(_) => "They meet! Pick a side for the new joint, or try another bar."
   }
+}
+
+fn is_pair_refused() -> Bool {
+  match game.outlook {
+    :unfinished => false
+    :misfit(_) => true
+    :meets(swings) => swings.all(swing => swing.refusal is not none)
+  }
+}
+
+view PairCards() {
+  <div class="slots">
+    <SlotCard slot={game.draft.first}/>
+    <PairButtons/>
+    <SlotCard slot={game.draft.second}/>
+  </div>
 }
 
 view SlotCard(slot: Slot) {
@@ -97,21 +102,6 @@ view SlotCard(slot: Slot) {
     } else {
       <span>"on a joint"</span>
     }
-  </div>
-}
-
-view SwingButton(swing: Swing, other: Swing) {
-  live name = words.swing_name(swing, other)
-
-  <div>
-    <button disabled={swing.refusal is not none} on.click={game.swing(swing.side)}>{@name}</button>
-    <small>
-      if swing.refusal is some(reason) {
-        {words.refusal(reason)}
-      } else {
-        {words.nearness(game.frame, swing.tip)}
-      }
-    </small>
   </div>
 }
 
@@ -135,6 +125,49 @@ view PairButtons() {
     >
       <Icon name={icons.x}/>
     </button>
+  </div>
+}
+
+view SwingButtons() {
+  :meets(swings) = game.outlook else return
+
+  <div class="swings">
+    for i, swing in swings { <SwingButton swing={swing} other={swings[1 - i]}/> }
+  </div>
+}
+
+view SwingButton(swing: Swing, other: Swing) {
+  live name = words.swing_name(swing, other)
+
+  <div>
+    <button disabled={swing.refusal is not none} on.click={game.swing(swing.side)}>{@name}</button>
+    <small>
+      if swing.refusal is some(reason) {
+        {words.refusal(reason)}
+      } else {
+        {words.nearness(game.frame, swing.tip)}
+      }
+    </small>
+  </div>
+}
+
+// A change
+
+fn change_wording(picks: Picks) -> Wording {
+  prompt = match picks.change() {
+    some(chosen) => words.what_changes(game.frame, chosen)
+    none => "Pick a spare bar to replace {words.bar_in(game.frame, picks.bar)},"
+      + " or another bar of the crane to exchange it with."
+  }
+
+  Wording { label: "The change", prompt }
+}
+
+view ChangeCards(picks: Picks) {
+  <div class="slots">
+    <PickCard bar={picks.bar}/>
+    <Icon name={icons.arrow_left_right}/>
+    <PickCard bar={picks.replacement}/>
   </div>
 }
 
@@ -167,7 +200,7 @@ view Outcome(prospect: Prospect) {
   }
 }
 
-view ChangeButtons() {
+view ChangeButtons(picks: Picks) {
   live is_ready = game.prospect is some(prospect) and prospect.snag is none
 
   <div class="change-buttons">
@@ -176,6 +209,7 @@ view ChangeButtons() {
     </button>
     <button on.click={game.put_down()}>"Cancel"</button>
   </div>
+  if picks.joint_to_take_down(game.frame) is some(joint) { <TakeDown joint={joint}/> }
 }
 
 view TakeDown(joint: Size) {

@@ -17,6 +17,11 @@ pub fn Picks.then(self, next: Bar) -> Picks? {
   if next == @bar { none } else { Picks { bar: @bar, replacement: next } }
 }
 
+// The joint that the picked bar's pair made, for as long as no replacement is picked.
+pub fn Picks.joint_to_take_down(self, frame: Frame) -> Size? {
+  if @replacement is none { frame.member_of(@bar)?.to } else { none }
+}
+
 // The first pair that couldn't be pinned, and why.
 pub data Snag { move: Move, reason: Refusal }
 

@@ -24,7 +24,7 @@ pub view Members(frame: Frame, shape: sag.Shape) {
       role="button"
       tabindex="0"
       aria-label="Bar {words.bar_in(frame, member.bar)}"
-      aria-pressed={game.is_picked(member.bar)}
+      aria-pressed={game.activity.has_picked(member.bar)}
       on.click={game.choose(:bar(member.bar))}
       on.keydown.enter={game.choose(:bar(member.bar))}
       on.keydown.space.prevent={game.choose(:bar(member.bar))}

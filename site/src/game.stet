@@ -1,4 +1,5 @@
 // The state of the game, and all that a player can do to it.
+import ./activity { Activity, empty_handed }
 import ./bars { Bar }
 import ./catalog
 import ./change { Picks }
@@ -16,25 +17,27 @@ import ./triangle { Side }
 live saved = saving.saved_progress(on.outside_change: follow_other_tab())
 
 pub var job: Job = catalog.find(@saved.progress.last_job) else catalog.jobs[0]
-pub var draft = Draft {}
-pub var picks: Picks? = none
 var timeline = Timeline([])
 pub var serials = Serials([])
+pub var activity = empty_handed
 
 // This lasts until the player does something else.
 pub var hint: Hint? = none
-pub var is_testing = false
 
 pub live achieved = @saved.progress
 live moves = @timeline.moves
 pub live frame = Frame.built(@job.lot, @moves)
-pub live outlook = @draft.outlook(@frame)
-pub live change = @picks?.change()
-pub live prospect = @change.map(it => it.prospect(@job.lot, @moves))
-pub live report = if @is_testing { @job.load(@frame) } else { none }
-pub live is_lifting = @report is some(report) and report.finishes(@frame)
 pub live can_undo = @timeline.can_undo()
 pub live can_redo = @timeline.can_redo()
+
+// What would come of each activity.
+pub live draft = @activity.draft()
+pub live outlook = @draft.outlook(@frame)
+live change = if @activity is :change(picks) { picks.change() } else { none }
+pub live prospect = @change.map(it => it.prospect(@job.lot, @moves))
+pub live is_testing = @activity == :load_test
+pub live report = if @is_testing { @job.load(@frame) } else { none }
+pub live is_lifting = @report is some(report) and report.finishes(@frame)
 
 // The picture and the report are always of the open job, and of the crane as it stands.
 tested claim @frame.lot == @job.lot and @frame.pair_count() == @moves.size
@@ -46,13 +49,27 @@ tested claim if @report is some(report) {
 // Every bar that's saved for the open job is in the crane, so none is lost just by being left out.
 tested claim @achieved.crane(@job.id) == @moves
 
-// A change in hand is of a bar that's in the crane, and never goes with a pair or a load.
-tested claim if @picks is some(picks) {
-  @frame.member_of(picks.bar) is not none and @draft == Draft {} and not @is_testing
-}
+// A change in hand is of a bar that's in the crane.
+tested claim if @activity is :change(picks) { @frame.member_of(picks.bar) is not none }
+
+// Opening a job
 
 // This runs before the page is first drawn.
 task start { put_up_saved_crane() }
+
+pub fn open(chosen: Job) {
+  if chosen.id == @job.id { return }
+  @job = chosen
+  @saved.keep_last_job(chosen)
+  put_up_saved_crane()
+}
+
+// Opens the first odd job that isn't done yet.
+pub fn open_odd_job() { open(odd_jobs.numbered(@achieved.next_odd_job())) }
+
+pub fn open_next() {
+  if catalog.after(@job) is some(next) { open(next) } else { open_odd_job() }
+}
 
 fn put_up_saved_crane() {
   @timeline = Timeline(@saved.load_crane(@job))
@@ -70,132 +87,94 @@ fn follow_other_tab() {
 
 pub fn dismiss_loss() { @saved.dismiss_loss() }
 
-pub fn open(chosen: Job) {
-  if chosen.id == @job.id { return }
-  @job = chosen
-  @saved.keep_last_job(chosen)
-  put_up_saved_crane()
+// Taking things in hand
+
+// Whatever the player was doing is dropped, and so is any hint that went with it.
+fn replace_activity(take next: Activity, take hint: Hint? = none) {
+  @activity = next
+  @hint = hint
 }
 
-// Opens the first odd job that isn't done yet.
-pub fn open_odd_job() { open(odd_jobs.numbered(@achieved.next_odd_job())) }
+// Lets go of the pair or the change in hand, or ends the load test.
+pub fn put_down() { replace_activity(empty_handed) }
 
-pub fn open_next() {
-  if catalog.after(@job) is some(next) { open(next) } else { open_odd_job() }
-}
-
-pub fn choose(choice: Choice) {
-  if choice is :bar(bar) and (@picks is not none or not @frame.is_spare(bar)) {
-    pick_for_change(bar)
-    return
-  }
-
-  turn_to_pair()
-  @draft.choose(choice)
-}
-
-fn pick_for_change(bar: Bar) {
-  next = if @picks is some(picks) { picks.then(bar) } else { some(Picks { bar }) }
-  put_down()
-  @picks = next
-}
-
-pub fn is_picked(bar: Bar) -> Bool {
-  @draft.has(:bar(bar))
-    or (@picks is some(picks) and (picks.bar == bar or picks.replacement == bar))
-}
-
-// Leaves all but the pair in hand.
-fn turn_to_pair() {
-  end_test()
-  @hint = none
-  @picks = none
-}
+pub fn choose(choice: Choice) { replace_activity(@activity.after_choosing(choice, @frame)) }
 
 pub fn place(bar: Bar, joint: Size) {
   // The frame may have been changed, by a key or by another tab, while the bar was being carried.
   if not @frame.is_spare(bar) { return }
-  turn_to_pair()
-  @draft.place(bar, joint)
+  var placed = copy @draft
+  placed.place(bar, joint)
+  replace_activity(:pair(placed))
 }
 
 pub fn swap_bars() {
   if not @draft.has_both_bars() { return }
-  @hint = none
-  @draft.swap_bars()
-}
-
-// Lets go of the pair or the change in hand, and takes off any load.
-pub fn put_down() {
-  turn_to_pair()
-  @draft = Draft {}
+  var swapped = copy @draft
+  swapped.swap_bars()
+  replace_activity(:pair(swapped))
 }
 
 pub fn ask_foreman() {
-  put_down()
-  @hint = foreman.hint(@job, @moves)
-  match @hint {
-    some(:pin(move)) => @draft = Draft.holding(move)
-    some(:change(handed)) => @picks = Picks { bar: handed.bar, replacement: handed.replacement }
-    else => {}
+  given = foreman.hint(@job, @moves)
+  handed: Activity = match given {
+    :pin(move) => :pair(Draft.holding(move))
+    :change(chosen) => :change(Picks { bar: chosen.bar, replacement: chosen.replacement })
+    :take_down(_) | :test_it => empty_handed
   }
+
+  replace_activity(handed, hint: given)
 }
+
+pub fn start_test() {
+  if @is_testing or @frame.members.is_empty() { return }
+  replace_activity(:load_test)
+  if @is_lifting { @saved.record_test(@job, @moves) }
+}
+
+// Altering the crane
 
 pub fn swing(side: Side) {
   move = @draft.move(side) else return
   _ = @frame.check(move) catch _ { return }
   @timeline.step(it => it.push(move))
-  after_change()
+  after_step()
 }
 
 pub fn make_change() {
   chosen = @change else return
   lot = @job.lot
   @timeline.step(it => chosen.make(lot, edit it)) catch _ { return }
-  after_change()
+  after_step()
 }
 
 pub fn take_down_newest_pair() {
   @timeline.step(it => _ = it.pop())
-  after_change()
-}
-
-// The joint that the picked bar's pair made, for as long as no replacement is picked.
-pub fn picked_pair() -> Size? {
-  if @change is not none { return none }
-  @frame.member_of(try @picks?.bar)?.to
+  after_step()
 }
 
 pub fn take_down_picked_pair() {
-  joint = picked_pair() else return
+  :change(picks) = @activity else return
+  joint = picks.joint_to_take_down(@frame) else return
   @timeline.step(it => take_down(edit it, joint)) catch _ { return }
-  after_change()
+  after_step()
 }
 
 pub fn start_over() {
   @timeline.step(it => it.clear())
-  after_change()
+  after_step()
 }
 
 pub fn undo() {
-  if @timeline.undo() { after_change() }
+  if @timeline.undo() { after_step() }
 }
 
 pub fn redo() {
-  if @timeline.redo() { after_change() }
+  if @timeline.redo() { after_step() }
 }
-
-pub fn start_test() {
-  if @is_testing or @frame.members.is_empty() { return }
-  put_down()
-  @is_testing = true
-  if @is_lifting { @saved.record_test(@job, @moves) }
-}
-
-pub fn end_test() { @is_testing = false }
 
 // The pair in hand may name a joint that has gone, so it's put down.
-fn after_change() {
+fn after_step() {
   put_down()
   @serials.follow(@moves)
   @saved.keep_crane(@job, @moves)

@@ -32,7 +32,7 @@ view HeapBar(bar: Bar) {
     class="plain"
     class.used={@name is not none}
     aria-label="{words.bar_name(bar)} bar{@name.map(it => ", in the crane as {it}") else ""}"
-    aria-pressed={game.is_picked(bar)}
+    aria-pressed={game.activity.has_picked(bar)}
     on.click={hand.click(bar, event)}
     on.pointerenter={hand.hover(:bar(bar), event)}
     on.pointerleave={hand.leave()}

@@ -18,7 +18,7 @@ pub view Bars(prospect: Prospect) {
     for i, member in frame.members key i {
       <g
         class="new-bar"
-        class.changed={game.is_picked(member.bar)}
+        class.changed={game.activity.has_picked(member.bar)}
         data-new={words.member_name(member)}
         role="presentation"
         on.click={game.choose(:bar(game.frame.members[i].bar))}

@@ -22,7 +22,7 @@ pub view Results(report: Report) {
       }
     </div>
     <div class="tools">
-      <button on.click={game.end_test()}>
+      <button on.click={game.put_down()}>
         <Icon name={icons.wrench}/>"Back to building"
       </button>
       if game.is_lifting {
