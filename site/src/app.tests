@@ -1,19 +1,27 @@
-import test_tabs { css, open_blank_tab, open_tab, wait }
+import test_tabs { css, open_tab, wait }
 import ./playing {
-  follow_hints, hold, member_count, outcome, pin, pin_jib, pin_mast, place_of, prompt, used_bars,
+  build_by_hints, fact, follow_hints, hold, job_title, member_count, open_phone, outcome, pin,
+  pin_jib, pin_mast, place_of, prompt, used_bars,
 }
 
 with test_tabs
 
 test "each job has its own brief, buildings and hook point" {
   tab = open_tab("/")
-  expect tab.texts(css(".brief h2")) == ["Over the Shed"]
+  expect job_title(tab) == "Over the Shed"
   expect tab.attribute(css(".hook-point"), "transform") == "translate(600 -280)"
 
   tab.click("Job 5: Roof to Roof")
-  expect tab.texts(css(".facts dd"))[..2] == ["450 kg", "8 bars"]
+  expect fact(tab, "Load") == "450 kg" and fact(tab, "Par") == "8 bars"
   expect tab.attribute(css(".hook-point"), "transform") == "translate(720 -320)"
   expect tab.count(css(".obstacle")) == 2
+}
+
+test "the brief lists the load, the par and the bars in the frame, and then any best" {
+  tab = build_by_hints("Job 1: Over the Shed")
+  expect tab.texts(css(".facts dt")) == ["Load", "Par", "In the frame"]
+  tab.click("Load test")
+  expect tab.texts(css(".facts dt")) == ["Load", "Par", "In the frame", "Your best"]
 }
 
 test "a pair swings up into a new joint, and its bars leave the heap" {
@@ -173,10 +181,7 @@ test "after one of two bars is let go, the other goes on the joint that's picked
 
 test "on a phone, a pair is pinned by taps, and the largest job's results fit" {
   set_time_limit(60s)
-  tab = open_blank_tab()
-  tab.add_touch_screen()
-  tab.resize(360, 740)
-  tab.visit("/")
+  tab = open_phone(360, 740)
   for target in ["7 m medium bar", "Joint A", "5 m medium bar", "Joint B"] { tab.tap(target) }
   tab.tap(css(".target"))
   expect member_count(tab) == 2

@@ -4,8 +4,8 @@ import ./bars { slender }
 import ./catalog { jobs }
 import ./frame { pair }
 import ./playing {
-  build_by_hints, hold, joint_at, joints, load_test, member_count, open_on, outcome, pin,
-  pin_weak_crane, place_of, prompt, tab_to, used_bars,
+  best, build_by_hints, hold, joint_at, joints, load_test, member_count, open_on, outcome, pin,
+  pin_weak_crane, place_of, prompt, saved_text, tab_to, used_bars,
 }
 
 with test_tabs
@@ -72,7 +72,7 @@ fn expect_refused(tab: BrowserTab, target: Str, joint: Str, reason: Str) {
 
 test "a refused change names its joint and its reason, and changes nothing" {
   tab = build_by_hints("Job 2: The Piano")
-  before = (joints(tab), used_bars(tab), tab.stored(:local, "progress"))
+  before = (joints(tab), used_bars(tab), saved_text(tab))
   tab.click(place_of("BC"))
   gap = "These bars can't meet. The long one overshoots, leaving a gap of 1.00 m."
   expect_refused(tab, "4 m slender bar", "C", gap)
@@ -85,7 +85,7 @@ test "a refused change names its joint and its reason, and changes nothing" {
   expect_refused(tab, place_of("CD"), "D", "Below the street.")
   expect prompt(tab) == "AC (9 m stout) and CD (4 m medium) would exchange places."
   tab.press("escape")
-  expect (joints(tab), used_bars(tab), tab.stored(:local, "progress")) == before
+  expect (joints(tab), used_bars(tab), saved_text(tab)) == before
   tab.click("Undo")
   expect joints(tab) == before.0[..4]
 }
@@ -180,7 +180,7 @@ test "a bar that buckles is changed from its row, and only the next load test ea
   expect joints(tab) == before and tab.is_visible("8 m slender bar")
   expect not tab.is_visible("Your best")
   expect load_test(tab) == "It holds! | BD 29%" and not tab.is_visible(css(".mend"))
-  expect tab.is_visible("Your best") and tab.texts(css(".facts dd"))[3] == "4 bars ★"
+  expect tab.is_visible("Your best") and best(tab) == "4 bars ★"
 }
 
 test "a trial that fails also says that a bar can be changed" {
@@ -217,7 +217,7 @@ test "of four changes that would finish the job, the foreman hands over the one 
   tab.click("Hint")
   expect prompt(tab).ends_with("AD (5 m medium) and EF (5 m slender) would exchange places.")
   tab.click("Make the change")
-  expect load_test(tab) == "It holds! | BE 43%" and tab.texts(css(".facts dd"))[3] == "10 bars ✓"
+  expect load_test(tab) == "It holds! | BE 43%" and best(tab) == "10 bars ✓"
 }
 
 test "the foreman's change isn't made for the player, who can try another replacement" {

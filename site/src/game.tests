@@ -1,7 +1,7 @@
 import test_tabs { css, open_tab, wait }
 import ./playing {
-  build_by_hints, follow_hints, hold, load_test, member_count, pin, pin_jib, pin_mast, place_of,
-  prompt, used_bars,
+  best, build_by_hints, fact, follow_hints, hold, job_title, load_test, member_count,
+  overwrite_saved, pin, pin_jib, pin_mast, place_of, prompt, saved_text, used_bars,
 }
 
 with test_tabs
@@ -52,7 +52,7 @@ test "each job keeps its crane through a reload, and it can still be undone" {
   tab.click("Job 2: The Piano")
   expect tab.is_disabled("Undo")
   tab.reload()
-  expect tab.texts(css(".brief h2")) == ["The Piano"]
+  expect job_title(tab) == "The Piano"
   tab.click("Job 1: Over the Shed")
   expect member_count(tab) == 4
   tab.click("Undo")
@@ -125,8 +125,8 @@ test "a saved crane that uses a bar twice is cut back to what the rules allow" {
   tab = open_tab("/")
   pin_mast(tab)
   pin_jib(tab)
-  text = tab.stored(:local, "progress") else ""
-  tab.store(:local, "progress", text.replace(`"length":4`, `"length":5`))
+  text = saved_text(tab)
+  overwrite_saved(tab, text.replace(`"length":4`, `"length":5`))
   tab.reload()
   expect member_count(tab) == 2
   pin_jib(tab)
@@ -135,7 +135,7 @@ test "a saved crane that uses a bar twice is cut back to what the rules allow" {
 
 test "the game goes on when nothing can be read or saved" {
   tab = open_tab("/")
-  tab.store(:local, "progress", "not a crane")
+  overwrite_saved(tab, "not a crane")
   tab.set_storage_full(true)
   tab.reload()
   pin_mast(tab)
@@ -170,8 +170,9 @@ test "the last listed job leads to the first odd job, with nothing to undo" {
   tab = build_by_hints("Job 7: The Elephant")
   tab.click("Load test")
   tab.click("Next job")
-  expect tab.texts(css(".brief h2")) == ["Odd Job 1"]
-  expect tab.texts(css(".facts dd")) == ["400 kg", "8 bars", "0 bars"] and tab.is_disabled("Undo")
+  expect job_title(tab) == "Odd Job 1"
+  expect fact(tab, "Load") == "400 kg" and fact(tab, "Par") == "8 bars"
+  expect fact(tab, "In the frame") == "0 bars" and best(tab) is none and tab.is_disabled("Undo")
 }
 
 test "an odd job is kept through a reload, and finishing it leads to the next" {
@@ -180,10 +181,10 @@ test "an odd job is kept through a reload, and finishing it leads to the next" {
   follow_hints(tab)
   bars = member_count(tab)
   tab.reload()
-  expect tab.texts(css(".brief h2")) == ["Odd Job 1"] and member_count(tab) == bars
+  expect job_title(tab) == "Odd Job 1" and member_count(tab) == bars
   tab.click("Load test")
   tab.click("Next job")
-  expect tab.texts(css(".brief h2")) == ["Odd Job 2"] and member_count(tab) == 0
+  expect job_title(tab) == "Odd Job 2" and member_count(tab) == 0
 }
 
 test "an odd job that's finished within par earns a star" {
@@ -202,13 +203,15 @@ test "the foreman leaves his own crane when two more pairs will do, and par stay
   follow_hints(tab)
   tab.click("Load test")
   expect tab.is_visible("It holds!")
-  expect tab.texts(css(".facts dd"))[1..] == ["8 bars", "6 bars", "6 bars ★"]
+  expect fact(tab, "Par") == "8 bars" and fact(tab, "In the frame") == "6 bars"
+  expect best(tab) == "6 bars ★"
 
   tab.click("Next job")
   follow_hints(tab)
   tab.click("Load test")
   expect tab.is_visible("It holds!")
-  expect tab.texts(css(".facts dd"))[1..] == ["10 bars", "6 bars", "6 bars ★"]
+  expect fact(tab, "Par") == "10 bars" and fact(tab, "In the frame") == "6 bars"
+  expect best(tab) == "6 bars ★"
 }
 
 test "from his own first pair in Odd Job 1, the foreman hands over the two that finish it" {

@@ -1,9 +1,9 @@
 // Picking a bar in the picture. These press at points, so they run in Chromium.
-import test_tabs { BrowserTab, css, open_blank_tab, wait }
+import test_tabs { BrowserTab, css, wait }
 import ./catalog { jobs }
 import ./frame { Frame }
 import ./geometry { direction, distance, midpoint }
-import ./playing { drawn_at, follow_hints, open_on, pin_weak_crane, place_of, prompt }
+import ./playing { drawn_at, follow_hints, open_on, open_phone, pin_weak_crane, place_of, prompt }
 import ./words
 
 with test_tabs
@@ -23,12 +23,9 @@ fn tap_at(tab: BrowserTab, point: Point) {
 
 fn picked(tab: BrowserTab) -> List<Text> { tab.texts(css(".used[aria-pressed=true] .name")) }
 
-fn open_phone() -> BrowserTab {
-  tab = open_blank_tab()
-  tab.add_touch_screen()
-  tab.resize(390, 800)
+fn open_still_phone() -> BrowserTab {
+  tab = open_phone(390, 800)
   tab.set_reduced_motion(true)
-  tab.visit("/")
   tab
 }
 
@@ -40,7 +37,7 @@ fn beside(a: Point, b: Point, along: F64, leftward: F64) -> Point {
 
 test "on a phone, each bar of the last job's crane is picked by a tap on its middle" {
   set_time_limit(60s)
-  tab = open_phone()
+  tab = open_still_phone()
   tab.click("Job 7: The Elephant")
   follow_hints(tab)
   frame = Frame.built(jobs[6].lot, jobs[6].plan)
@@ -53,7 +50,7 @@ test "on a phone, each bar of the last job's crane is picked by a tap on its mid
 
 test "on a phone, a tap between two bars picks the nearer, and the change is made by taps" {
   set_time_limit(60s)
-  tab = open_phone()
+  tab = open_still_phone()
   follow_hints(tab)
   [_, b, c, d] = Frame.built(jobs[0].lot, jobs[0].plan).joints else panic("it has four joints")
 
@@ -101,7 +98,7 @@ test "a bar or a joint of the new shape counts as the one that has its name" {
 }
 
 fn test_weak_crane_on_phone() -> BrowserTab {
-  tab = open_phone()
+  tab = open_still_phone()
   pin_weak_crane(tab)
   tab.click("Load test")
   wait(1s)

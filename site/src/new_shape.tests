@@ -5,6 +5,7 @@ import ./frame { Move, Refusal }
 import ./helpers { PairCount, pinned_from_scratch, random_crane, rebarred }
 import ./playing {
   JobIndex, build_by_hints, expect_gap_in_view, joint_at, joints, open_on, outcome, pin, place_of,
+  saved_text,
 }
 
 with test_tabs
@@ -105,7 +106,7 @@ test "on any crane, a change is drawn as if pinned from scratch, and is made as 
   (tab, all) = trials(index, seed, pairs)
   var rng = random.new(Int(seed))
   trial = rng.choice(all) else panic("it has no bars")
-  before = (joints(tab), tab.stored(:local, "progress"))
+  before = (joints(tab), saved_text(tab))
   pick(tab, trial)
 
   frame = trial.frame
@@ -116,7 +117,7 @@ test "on any crane, a change is drawn as if pinned from scratch, and is made as 
     expect tab.attribute(css("{drawn} .paint"), "d") == "M0 0H{40 * member.bar.length}"
   }
 
-  expect (joints(tab), tab.stored(:local, "progress")) == before
+  expect (joints(tab), saved_text(tab)) == before
   expect tab.is_disabled("Make the change") == (trial.refusal is not none)
   if trial.refusal is not none {
     expect outcome(tab).starts_with("Joint {words.joint_name(frame.joints.size)} couldn't")

@@ -1,6 +1,5 @@
-import json
-import test_tabs { BrowserTab, css, open_blank_tab, open_tab, role, wait }
-import ./playing { member_count, open_with, open_with_odd_plan, pin }
+import test_tabs { BrowserTab, css, role }
+import ./playing { best, job_title, member_count, open_phone, open_with, open_with_odd_plan, pin }
 import ./progress { Progress }
 
 with test_tabs
@@ -29,10 +28,6 @@ fn pick(tab: BrowserTab, offer: Str) {
   tab.click(offer)
 }
 
-fn title(tab: BrowserTab) -> Text { tab.texts(css(".brief h2")).join("") }
-
-fn best(tab: BrowserTab) -> Text? { tab.texts(css(".facts dd")).get(3).map(text => copy text) }
-
 test "an odd job that was finished over par can be reopened for its star" {
   tab = open_with_odd_plan()
   expect not tab.is_visible("Pick an odd job")
@@ -48,12 +43,12 @@ test "an odd job that was finished over par can be reopened for its star" {
   expect offered(tab) == ["1 ✓", "2"]
 
   pick(tab, "Odd Job 1: done")
-  expect title(tab) == "Odd Job 1" and member_count(tab) == 10 and best(tab) == "10 bars ✓"
+  expect job_title(tab) == "Odd Job 1" and member_count(tab) == 10 and best(tab) == "10 bars ✓"
   tab.click("Undo")
   tab.click("Load test")
   expect best(tab) == "8 bars ★" and offered(tab) == ["1 ★", "2"]
   tab.click("Next job")
-  expect title(tab) == "Odd Job 2" and member_count(tab) == 2
+  expect job_title(tab) == "Odd Job 2" and member_count(tab) == 2
 
   // Neither a worse crane nor none at all takes the star away.
   pick(tab, "Odd Job 1: done within par")
@@ -62,7 +57,7 @@ test "an odd job that was finished over par can be reopened for its star" {
   tab.click("Start over")
   tab.click("Job 1: Over the Shed")
   tab.click("Odd jobs")
-  expect title(tab) == "Odd Job 2" and member_count(tab) == 2 and offered(tab) == ["1 ★", "2"]
+  expect job_title(tab) == "Odd Job 2" and member_count(tab) == 2 and offered(tab) == ["1 ★", "2"]
 }
 
 test "the finished, the first unfinished and the open one are offered in order of number" {
@@ -72,14 +67,14 @@ test "the finished, the first unfinished and the open one are offered in order o
   pick(tab, "Odd Job 10: done")
   expect offered(tab) == ["1 ✓", "2", "3 ✓", "10 ✓"]
   tab.click("Odd jobs")
-  expect title(tab) == "Odd Job 2"
+  expect job_title(tab) == "Odd Job 2"
 }
 
 test "an odd job can be picked by its number or the arrows, and the list keeps its keys" {
   tab = open_with(finished(14))
   tab.press_in("Pick an odd job", "enter")
   for key in ["1", "2", "down", "enter"] { tab.press(key) }
-  expect title(tab) == "Odd Job 13" and tab.is_focused("Pick an odd job")
+  expect job_title(tab) == "Odd Job 13" and tab.is_focused("Pick an odd job")
 
   tab.press("enter")
   for key in ["t", "escape"] { tab.press(key) }
@@ -88,11 +83,7 @@ test "an odd job can be picked by its number or the arrows, and the list keeps i
 
 test "with 300 finished, the list fits a phone and any of them can be tapped" {
   set_time_limit(120s)
-  tab = open_blank_tab()
-  tab.add_touch_screen()
-  tab.resize(360, 740)
-  tab.store(:local, "progress", json.encode(finished(300)))
-  tab.visit("/")
+  tab = open_phone(360, 740, saved: finished(300))
 
   // Until the list is opened, none of its jobs is made.
   expect tab.count(css("[role=option]")) == 0
@@ -103,5 +94,5 @@ test "with 300 finished, the list fits a phone and any of them can be tapped" {
   expect 0.0 <= list.x <= 360.0 - list.width and 0.0 <= list.y <= 740.0 - list.height
   expect not tab.overflows_horizontally(css("html"))
   tab.tap("Odd Job 150: done")
-  expect title(tab) == "Odd Job 150" and member_count(tab) == odd_jobs.numbered(150).par()
+  expect job_title(tab) == "Odd Job 150" and member_count(tab) == odd_jobs.numbered(150).par()
 }

@@ -16,6 +16,11 @@ pub fn saved_on(job: Job, crane: [Move]) -> Progress {
   saved
 }
 
+pub fn saved_text(tab: BrowserTab) -> Text { tab.stored(:local, "progress") else "" }
+
+// An open page hears this as another tab's doing.
+pub fn overwrite_saved(tab: BrowserTab, text: Str) { tab.store(:local, "progress", text) }
+
 pub fn open_on(job: Job, crane: [Move]) -> BrowserTab { open_with(saved_on(job, crane)) }
 
 // Opens job 1, with the foreman's own crane standing in Odd Job 1. His hints find a smaller one.
@@ -27,8 +32,18 @@ pub fn open_with_odd_plan() -> BrowserTab {
 pub fn open_with(saved: Progress) -> BrowserTab {
   tab = open_blank_tab()
   tab.visit("/")
-  tab.store(:local, "progress", json.encode(saved))
+  overwrite_saved(tab, json.encode(saved))
   tab.reload()
+  tab
+}
+
+// A touch screen of this size, on which nothing is saved unless `saved` is given.
+pub fn open_phone(width: Int, height: Int, saved: Progress? = none) -> BrowserTab {
+  tab = open_blank_tab()
+  tab.add_touch_screen()
+  tab.resize(width, height)
+  if saved is some(progress) { overwrite_saved(tab, json.encode(progress)) }
+  tab.visit("/")
   tab
 }
 
@@ -63,6 +78,20 @@ pub fn follow_hints(tab: BrowserTab) {
     (_, some(advice)) = prompt(tab).cut_text("“Swing ") else return
     tab.click("Swing " + advice.replace(".”", ""))
   }
+}
+
+pub fn job_title(tab: BrowserTab) -> Text { tab.texts(css(".brief h2")).join("") }
+
+// The figure that the brief gives under this label, such as "Par".
+pub fn fact(tab: BrowserTab, label: Text) -> Text? {
+  tab.texts(css(".facts dd"))[try tab.texts(css(".facts dt")).find(label)]
+}
+
+pub fn best(tab: BrowserTab) -> Text? { fact(tab, "Your best") }
+
+// The load test's table, with each row's cells joined by " | ".
+pub fn table_rows(tab: BrowserTab) -> List<Text> {
+  tab.texts(css(".readings tbody td")).chunks(4).map(cells => cells.join(" | "))
 }
 
 pub fn member_count(tab: BrowserTab) -> Int { tab.count(css(".member")) }

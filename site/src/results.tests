@@ -1,18 +1,14 @@
 import codec
 import test_tabs { BrowserTab, css, open_tab, wait }
 import ./playing {
-  build_by_hints, follow_hints, joint_at, open_with_odd_plan, pin, pin_jib, pin_mast,
-  pin_weak_crane, prompt,
+  best, build_by_hints, fact, follow_hints, job_title, joint_at, open_with_odd_plan, pin, pin_jib,
+  pin_mast, pin_weak_crane, prompt, table_rows,
 }
 
 with test_tabs
 
 // The forces in these tests were worked out separately, by solving all the joints' equations at
 // once.
-
-fn rows(tab: BrowserTab) -> List<Text> {
-  tab.texts(css(".readings tbody td")).chunks(4).map(cells => cells.join(" | "))
-}
 
 fn load_place(tab: BrowserTab) -> Text? { tab.attribute(css(".load"), "transform") }
 
@@ -29,7 +25,7 @@ test "a sound crane lifts its load, and lists the force in each bar" {
       + " Its push of 896 kg is 29% of the 3,125 kg it can take.",
     "You lifted the hot tub with 4 bars, right on par.",
   ]
-  expect rows(tab) == [
+  expect table_rows(tab) == [
     "BD 8 m stout | 896 push | 3,125 | 29%",
     "AC 7 m medium | 833 pull | 5,000 | 17%",
     "BC 5 m medium | 363 push | 2,400 | 16%",
@@ -44,10 +40,10 @@ test "every job is tested with its own weight, and shows the forces that it make
   (button, weight, expected) = each(foreman_results)
   tab = open_with_odd_plan()
   tab.click(button)
-  expect tab.texts(css(".facts dd"))[0] == weight
+  expect fact(tab, "Load") == weight
   follow_hints(tab)
   tab.click("Load test")
-  expect tab.is_visible("It holds!") and rows(tab) == expected
+  expect tab.is_visible("It holds!") and table_rows(tab) == expected
 }
 
 // The rows go by each bar's exact share of its limit. The first job is read back above.
@@ -228,7 +224,7 @@ test "keys with nothing to act on leave the load hanging, and picking a bar sets
 
   tab.click("6 m slender bar")
   expect tab.count(css(".tag")) == 0 and load_place(tab) == "translate(600 -68)"
-  expect tab.texts(css(".facts dd"))[3] == "4 bars ★"
+  expect best(tab) == "4 bars ★"
   expect prompt(tab) == "Pick a joint to pin the 6 m slender bar to."
 
   // The next test lifts it from the street again.
@@ -276,7 +272,8 @@ test "only a lift marks a job as done, and the mark outlasts the crane" {
   tab.click("Start over")
   tab.reload()
   expect tab.texts(css(".mark")) == ["★"]
-  expect tab.texts(css(".facts dd")) == ["500 kg", "4 bars", "0 bars", "4 bars ★"]
+  expect fact(tab, "Load") == "500 kg" and fact(tab, "Par") == "4 bars"
+  expect fact(tab, "In the frame") == "0 bars" and best(tab) == "4 bars ★"
 }
 
 test "a crane with bars to spare is over par, and a leaner one then earns the star" {
@@ -294,7 +291,7 @@ test "a crane with bars to spare is over par, and a leaner one then earns the st
   tab.click("Load test")
   expect tab.texts(css(".mark")) == ["★"]
   tab.click("Next job")
-  expect tab.texts(css(".brief h2")) == ["The Piano"]
+  expect job_title(tab) == "The Piano"
 }
 
 test "a bar's share of its limit sets the depth of its color, and is tagged at its middle" {

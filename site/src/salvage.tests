@@ -4,7 +4,10 @@ import ./catalog { jobs }
 import ./frame { Frame }
 import ./helpers { Attempt, PairCount, pinned_from_scratch, random_crane }
 import ./odd_jobs
-import ./playing { build_by_hints, follow_hints, member_count, open_with, pin, pin_jib, pin_mast }
+import ./playing {
+  best, build_by_hints, fact, follow_hints, job_title, member_count, open_with, overwrite_saved,
+  pin, pin_jib, pin_mast, saved_text,
+}
 import ./progress { Progress }
 
 with test_tabs
@@ -23,14 +26,14 @@ fn finish_two_jobs() -> BrowserTab {
 }
 
 fn damage(tab: BrowserTab, sound: Str, damaged: Str) {
-  text = tab.stored(:local, "progress") else ""
+  text = saved_text(tab)
   expect text.count(sound) == 1
-  tab.store(:local, "progress", text.replace(sound, damaged))
+  overwrite_saved(tab, text.replace(sound, damaged))
 }
 
 // The open job's title, the bars in its frame, and its best if it has one.
 fn summary(tab: BrowserTab) -> List<Text> {
-  tab.texts(css(".brief h2")) + tab.texts(css(".facts dd"))[2..]
+  [some(job_title(tab)), fact(tab, "In the frame"), best(tab)].filter_map(text => text)
 }
 
 test "a crane that can't be read is lost whole, and nothing else is" {
@@ -63,7 +66,7 @@ test "a best that can't be read is lost, and nothing else is" {
 test "a first visit says nothing, but one on which nothing can be read says so" {
   tab = open_tab("/")
   expect not tab.is_visible(notice)
-  tab.store(:local, "progress", "not a crane")
+  overwrite_saved(tab, "not a crane")
   tab.reload()
   expect summary(tab) == ["Over the Shed", "0 bars"] and tab.is_visible(notice)
   pin_mast(tab)
@@ -177,7 +180,7 @@ test "however a saved crane arrives, the notice shows just if a bar is lost, unt
   if arrival == :job_button { tab.click(button) }
   if arrival == :other_tab {
     saved.keep_crane(job.id, crane)
-    tab.store(:local, "progress", json.encode(saved))
+    overwrite_saved(tab, json.encode(saved))
     wait(1s)
   }
 
@@ -190,7 +193,7 @@ test "however a saved crane arrives, the notice shows just if a bar is lost, unt
   if is_lost { tab.click("Dismiss") }
   tab.click(button)
   expect member_count(tab) == 2 * standing.size and not tab.is_visible(notice)
-  expect read_progress(tab.stored(:local, "progress") else "").bests == saved.bests
+  expect read_progress(saved_text(tab)).bests == saved.bests
 }
 
 const played = [jobs[0], jobs[6], odd_jobs.numbered(1)]
@@ -254,23 +257,22 @@ test "any damage to any one part is told once, and costs just that part" (
   set_time_limit(5m)
   (name, value) = written(part)
   tab = open_tab("/")
-  tab.store(:local, "progress", json.encode(all_finished()))
+  overwrite_saved(tab, json.encode(all_finished()))
   damage(tab, "\"{name}\":{value}", "\"{name}\":{harm.done_to(value)}")
   tab.reload()
-  expect tab.texts(css(".brief h2")) == [jobs[if part == :last_job { 0 } else { 6 }].title]
+  expect job_title(tab) == jobs[if part == :last_job { 0 } else { 6 }].title
   expect tab.is_visible(notice)
 
   tab.click("Dismiss")
   tab.reload()
   expect not tab.is_visible(notice)
-  expect json.try_decode<Progress>(tab.stored(:local, "progress") else "") == without(part)
+  expect json.try_decode<Progress>(saved_text(tab)) == without(part)
 }
 
 test "progress that was saved before losses were told opens whole, with no notice" {
   tab = open_tab("/")
-  tab.store(
-    :local,
-    "progress",
+  overwrite_saved(
+    tab,
     `{"last_job":"","cranes":{"shed":[{"first":{"bar":{"length":7,"gauge":"medium"},"joint":0},`
       + `"second":{"bar":{"length":5,"gauge":"medium"},"joint":1},"side":"left"}]},`
       + `"bests":{"shed":6,"odd-1":8}}`,
@@ -299,7 +301,7 @@ test "the notice waits through saves and reloads, and one tab dismisses it for a
 
 test "the notice can be dismissed when nothing can be saved" {
   tab = open_tab("/")
-  tab.store(:local, "progress", "not a crane")
+  overwrite_saved(tab, "not a crane")
   tab.set_storage_full(true)
   tab.reload()
   tab.click("Dismiss")
@@ -309,7 +311,7 @@ test "the notice can be dismissed when nothing can be saved" {
 
 test "a copy of damaged text is kept when it's saved over" {
   tab = open_tab("/")
-  tab.store(:local, "progress", "not a crane")
+  overwrite_saved(tab, "not a crane")
   tab.click("Dismiss")
   expect tab.stored_keys(:local).any(key => tab.stored(:local, key) == "not a crane")
 }

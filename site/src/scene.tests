@@ -6,7 +6,7 @@ import ./frame { Frame, Member, pair }
 import ./helpers { PairCount, random_crane }
 import ./load_test { Reading }
 import ./odd_jobs
-import ./playing { JobIndex, hold, open_on, open_with, prompt, used_bars }
+import ./playing { JobIndex, hold, job_title, open_on, open_with, prompt, table_rows, used_bars }
 import ./progress { Progress }
 import ./tags
 
@@ -64,7 +64,7 @@ test "any crane's load test shows its own forces, and names its worst bar" (
   tab = open_on(job, crane)
   tab.click("Load test")
 
-  rows = tab.texts(css(".readings tbody td")).chunks(4).map(cells => cells.join(" | "))
+  rows = table_rows(tab)
   expect rows == hardest_first(report.readings).map(row_for)
   expect rows[0] == row_for(report.worst())
   for reading in report.readings {
@@ -131,7 +131,7 @@ test "any open job shows a star for a best within par, and a tick for one that's
   var saved = Progress { last_job: job.id }
   saved.bests[job.id] = job.par() + over_par
   tab = open_with(saved)
-  expect tab.texts(css(".brief h2")) == [job.title]
+  expect job_title(tab) == job.title
   expect tab.has_text(css("body"), "★") == (over_par <= 0)
   expect tab.has_text(css("body"), "✓") == (over_par > 0)
 }

@@ -1,11 +1,11 @@
 // Taking down the pair that the player picks, from the pick to Undo.
-import test_tabs { BrowserTab, css, open_blank_tab, open_tab, wait }
+import test_tabs { BrowserTab, css, open_tab, wait }
 import ./catalog { jobs }
 import ./frame { Frame }
 import ./helpers { PairCount, random_crane }
 import ./playing {
-  JobIndex, build_by_hints, joint_at, joints, load_test, member_count, open_on, pin, pin_mast,
-  place_of, prompt, tab_to, used_bars,
+  JobIndex, best, build_by_hints, joint_at, joints, load_test, member_count, open_on, open_phone,
+  pin, pin_mast, place_of, prompt, saved_text, tab_to, used_bars,
 }
 
 with test_tabs
@@ -20,8 +20,6 @@ fn build_past_idle_pair() -> BrowserTab {
 }
 
 fn offer(tab: BrowserTab) -> Text { tab.texts(css("#picked-pair")).join("") }
-
-fn best(tab: BrowserTab) -> Text { tab.texts(css(".facts dd"))[3] }
 
 fn take_down(tab: BrowserTab, name: Str) {
   tab.click(place_of(name))
@@ -51,7 +49,7 @@ test "an idle pair is taken down from its row, and the next load test earns the 
 
 test "the pair's other bar does the same, which is one step of undo and redo, and is saved" {
   tab = build_past_idle_pair()
-  before = (joints(tab), used_bars(tab), tab.stored(:local, "progress"))
+  before = (joints(tab), used_bars(tab), saved_text(tab))
   tab.click(place_of("BC"))
   expect offer(tab) == "AC (6 m slender) and BC (8 m slender) would go back to the heap."
   tab.click("Take down this pair")
@@ -60,7 +58,7 @@ test "the pair's other bar does the same, which is one step of undo and redo, an
   tab.click("Undo")
   expect member_count(tab) == 6 and joint_at(tab, "Joint C") == "(4.50, 6.31)"
   expect prompt(tab).starts_with("Joint E is at the hook point.")
-  expect (joints(tab), used_bars(tab), tab.stored(:local, "progress")) == before
+  expect (joints(tab), used_bars(tab), saved_text(tab)) == before
   tab.click("Redo")
   expect used_bars(tab) == without_idle_pair
 
@@ -107,10 +105,7 @@ test "it isn't offered with a replacement in hand, and it keeps a change that's 
 test "on a phone, two idle pairs come down by touch, in either order" {
   set_time_limit(120s)
   order = each(["AE", "CF"], ["CG", "AE"])
-  tab = open_blank_tab()
-  tab.add_touch_screen()
-  tab.resize(390, 700)
-  tab.visit("/")
+  tab = open_phone(390, 700)
   tab.click("Job 7: The Elephant")
   pin(tab, "6 m stout", "A", "6 m medium", "B", "Swing up")
   pin(tab, "8 m stout", "B", "5 m stout", "C", "Swing right")
