@@ -1,7 +1,7 @@
 import test_tabs { css, open_tab, wait }
 import ./playing {
   build_by_hints, fact, follow_hints, hold, job_title, member_count, open_phone, outcome, pin,
-  pin_jib, pin_mast, place_of, prompt, used_bars,
+  pin_jib, pin_mast, heap_place, prompt, used_bars,
 }
 
 with test_tabs
@@ -56,7 +56,7 @@ test "a near miss doesn't read as within half a meter, for a swing, a joint or a
   tab.click("Swing right")
   tab.click("Joint E")
   expect tab.texts(css(".slot small")) == ["0.6 m from the hook point"]
-  for name in ["BE", "AD"] { tab.click(place_of(name)) }
+  for name in ["BE", "AD"] { tab.click(heap_place(name)) }
   expect outcome(tab) == "Nearest joint, E: 0.6 m from the hook point"
 }
 

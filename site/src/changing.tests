@@ -4,8 +4,8 @@ import ./bars { slender }
 import ./catalog { jobs }
 import ./frame { pair }
 import ./playing {
-  best, build_by_hints, hold, joint_at, joints, load_test, member_count, open_on, outcome, pin,
-  pin_weak_crane, place_of, prompt, saved_text, tab_to, used_bars,
+  best, build_by_hints, hold, coordinates, joints, load_test, member_count, open_on, outcome, pin,
+  pin_weak_crane, heap_place, prompt, saved_text, tab_to, used_bars,
 }
 
 with test_tabs
@@ -13,14 +13,15 @@ with test_tabs
 fn open_piano() -> BrowserTab { open_on(jobs[1], jobs[1].plan) }
 
 fn shorten_bd(tab: BrowserTab) {
-  tab.click(place_of("BD"))
+  tab.click(heap_place("BD"))
   tab.click("7 m medium bar")
 }
 
 test "a shorter bar moves its joint and later ones, and the change is saved" {
   tab = build_by_hints("Job 2: The Piano")
   before = joints(tab)
-  expect joint_at(tab, "Joint D") == "(9.14, 8.42)" and joint_at(tab, "Joint E") == "(16.09, 9.29)"
+  expect coordinates(tab, "Joint D") == "(9.14, 8.42)"
+    and coordinates(tab, "Joint E") == "(16.09, 9.29)"
   tab.click("8 m medium bar, in the crane as BD")
   expect prompt(tab).starts_with("Pick a spare bar to replace BD (8 m medium),")
   expect tab.is_disabled("Make the change")
@@ -34,7 +35,8 @@ test "a shorter bar moves its joint and later ones, and the change is saved" {
   tab.click("Make the change")
   tab.reload()
   expect joints(tab)[..3] == before[..3]
-  expect joint_at(tab, "Joint D") == "(8.29, 7.49)" and joint_at(tab, "Joint E") == "(14.63, 10.48)"
+  expect coordinates(tab, "Joint D") == "(8.29, 7.49)"
+    and coordinates(tab, "Joint E") == "(14.63, 10.48)"
   expect load_test(tab) == "It holds so far | CE 34%"
   expect tab.texts(css(".verdict .muted"))[0].starts_with("This was a trial from joint E.")
 
@@ -58,7 +60,7 @@ test "taking down a pair leaves a changed bar, and each is one step of undo" {
   expect load_test(tab) == "It holds so far | BD 28%"
   expect tab.texts(css(".verdict .muted"))[0].starts_with("This was a trial from joint D.")
   tab.click("Undo")
-  expect joint_at(tab, "Joint E") == "(14.63, 10.48)"
+  expect coordinates(tab, "Joint E") == "(14.63, 10.48)"
   tab.click("Undo")
   expect used_bars(tab).has("8 m medium BD")
   expect prompt(tab).starts_with("Joint E is at the hook point.")
@@ -73,16 +75,16 @@ fn expect_refused(tab: BrowserTab, target: Str, joint: Str, reason: Str) {
 test "a refused change names its joint and its reason, and changes nothing" {
   tab = build_by_hints("Job 2: The Piano")
   before = (joints(tab), used_bars(tab), saved_text(tab))
-  tab.click(place_of("BC"))
+  tab.click(heap_place("BC"))
   gap = "These bars can't meet. The long one overshoots, leaving a gap of 1.00 m."
   expect_refused(tab, "4 m slender bar", "C", gap)
   flat = "These bars meet only in a straight line, or very nearly, which wouldn't be rigid."
   expect_refused(tab, "5 m medium bar", "C", flat)
   tab.click("Cancel")
 
-  tab.click(place_of("AC"))
+  tab.click(heap_place("AC"))
   expect_refused(tab, "4 m slender bar", "E", "Off the site.")
-  expect_refused(tab, place_of("CD"), "D", "Below the street.")
+  expect_refused(tab, heap_place("CD"), "D", "Below the street.")
   expect prompt(tab) == "AC (9 m stout) and CD (4 m medium) would exchange places."
   tab.press("escape")
   expect (joints(tab), used_bars(tab), saved_text(tab)) == before
@@ -116,18 +118,18 @@ test "a change is dropped by its first bar, by a joint, and by all that puts dow
 test "picking a bar of the crane ends a load test, and puts down a pair" {
   tab = open_piano()
   tab.click("Load test")
-  tab.click(place_of("BD"))
+  tab.click(heap_place("BD"))
   expect tab.count(css(".results, .tag")) == 0 and tab.is_visible("Cancel")
   tab.click("Cancel")
 
   hold(tab, "5 m medium", "A")
-  tab.click(place_of("BD"))
+  tab.click(heap_place("BD"))
   expect tab.count(css(".loose")) == 0 and tab.texts(css(".slot b")) == ["8 m medium", "bar BD"]
 }
 
 test "an empty place can't be dragged, and a bar that's dragged to a joint drops the change" {
   tab = open_piano()
-  tab.hover(place_of("BD"))
+  tab.hover(heap_place("BD"))
   tab.pointer_down()
   tab.point_at("Joint A", 40.0, 40.0)
   expect tab.count(css(".carried")) == 0
@@ -141,7 +143,7 @@ test "an empty place can't be dragged, and a bar that's dragged to a joint drops
 test "the nearest joint needn't be the newest" {
   tab = open_piano()
   pin(tab, "4 m slender", "A", "5 m slender", "B", "Swing up")
-  tab.click(place_of("AF"))
+  tab.click(heap_place("AF"))
   tab.click("5 m medium bar")
   expect outcome(tab) == "Nearest joint, E: At the hook point"
 }
@@ -173,7 +175,7 @@ test "a bar that buckles is changed from its row, and only the next load test ea
   before = joints(tab)
   expect load_test(tab) == "Bar BD buckles | BD 319%" and tab.is_visible(css(".mend"))
   tab.click("Change bar BD (8 m slender)")
-  expect tab.count(css(".results")) == 0 and tab.is_focused(place_of("BD"))
+  expect tab.count(css(".results")) == 0 and tab.is_focused(heap_place("BD"))
   tab.click("8 m stout bar")
   expect outcome(tab) == "Nearest joint, D: At the hook point"
   tab.click("Make the change")
@@ -200,7 +202,7 @@ test "on a phone, a tap on the far end of any row picks that row's bar, and show
     tab.finger_up()
     wait(1s)
     expect tab.texts(css(".slot b"))[1] == "bar {name}"
-    (place, scene) = (tab.bounding_box(place_of(name)), tab.bounding_box(css("#scene")))
+    (place, scene) = (tab.bounding_box(heap_place(name)), tab.bounding_box(css("#scene")))
     expect scene.y + scene.height <= place.y and place.y + place.height <= 700.0
   }
 }

@@ -7,7 +7,7 @@ import ./odd_jobs
 
 const shed = jobs[0]
 
-fn follow_hints(job: Job, take start: List<Move>) -> List<Move> {
+fn crane_after_hints(job: Job, take start: List<Move>) -> List<Move> {
   var moves = start
   for _ in 0..20 {
     match hint(job, moves) {
@@ -29,7 +29,7 @@ fn follow_hints(job: Job, take start: List<Move>) -> List<Move> {
 }
 
 test "from a bare lot, the hints build the foreman's crane" {
-  for job in jobs { expect follow_hints(job, []) == job.plan }
+  for job in jobs { expect crane_after_hints(job, []) == job.plan }
 }
 
 test "a pair from the plan counts whichever bar was picked first" {
@@ -39,12 +39,12 @@ test "a pair from the plan counts whichever bar was picked first" {
 
 test "a crane of the player's own is finished if it can be" {
   own = pair(slender(6), 0, medium(4), 1, :left)
-  expect follow_hints(shed, [own]) == [own, pair(stout(8), 1, medium(5), 2, :right)]
+  expect crane_after_hints(shed, [own]) == [own, pair(stout(8), 1, medium(5), 2, :right)]
 }
 
 test "he looks two pairs ahead" {
   own = pair(medium(8), 0, medium(5), 1, :left)
-  moves = follow_hints(jobs[1], [own])
+  moves = crane_after_hints(jobs[1], [own])
   expect moves.size == 3 and moves[0] == own and jobs[1].is_done_by(moves)
 }
 
@@ -84,9 +84,12 @@ test "he hands over no change that's refused, though its first pairs would finis
   expect shed.is_done_by(change.applied_to(crane)) and hint(shed, crane) is :take_down(_)
 }
 
+// One of the seven listed jobs, or else the odd job with this number.
+type EarlyJob = Int where 0 <= it < 10
+
 // Few random cranes are near the hook point, so these start from the plan.
 test "on a crane that's been changed at random, he finds just what a slow search does" (
-  index: JobIndex,
+  index: EarlyJob,
   seed: u16,
 ) {
   set_time_limit(120s)
@@ -116,19 +119,17 @@ test "from any frame, following the hints finishes the job" (attempts: List<Atte
     moves.push(move)
   }
 
-  expect job.is_done_by(follow_hints(job, moves))
+  expect job.is_done_by(crane_after_hints(job, moves))
 }
 
-type JobIndex = Int where 0 <= it < 10
-
 test "in any job, the hints finish a crane that was begun at random" (
-  index: JobIndex,
+  index: EarlyJob,
   seed: u16,
   pairs: PairCount,
 ) {
   set_time_limit(120s)
   job = jobs.get(index) else odd_jobs.numbered(index)
-  expect job.is_done_by(follow_hints(job, random_crane(job.lot, seed, pairs)))
+  expect job.is_done_by(crane_after_hints(job, random_crane(job.lot, seed, pairs)))
 }
 
 // Every frame that one more pair could make.
@@ -163,6 +164,7 @@ fn can_finish_in(pairs: Size, job: Job, frame: Frame) -> Bool {
   frame.hook_joint() is not none and job.load(frame) is some(report) and report.holds()
 }
 
+// One of the seven listed jobs, or of the odd jobs that follow them.
 type AnyJob = Int where 0 <= it < 200
 
 test "he leads by the fewest pairs if one or two will do, and keeps to his plan if it's as short" (

@@ -1,7 +1,7 @@
 import test_tabs { css, open_tab, wait }
 import ./playing {
   best, build_by_hints, fact, follow_hints, hold, job_title, load_test, member_count,
-  overwrite_saved, pin, pin_jib, pin_mast, place_of, prompt, saved_text, used_bars,
+  overwrite_saved, pin, pin_jib, pin_mast, heap_place, prompt, saved_text, used_bars,
 }
 
 with test_tabs
@@ -110,7 +110,7 @@ test "of two tabs that each have a change in hand, the first to make it drops th
   pin_mast(one)
   wait(1s)
   for (tab, name) in [(one, "AC"), (other, "BC")] {
-    tab.click(place_of(name))
+    tab.click(heap_place(name))
     tab.click("6 m slender bar")
     expect tab.is_enabled("Make the change")
   }

@@ -1,3 +1,4 @@
+// What the tests of the rules share: a lot, random cranes and slow models.
 import random
 import ./bars { Bar, medium, slender, stout }
 import ./frame { Frame, Move, Refusal, pair }
@@ -33,8 +34,15 @@ pub fn swapped(move: Move) -> Move {
   }
 }
 
-type Choice = Int where 0 <= it < 18
-pub data Attempt { first: Choice, on_first: Choice, second: Choice, on_second: Choice, side: Side }
+type AttemptIndex = Int where 0 <= it < 18
+
+pub data Attempt {
+  first: AttemptIndex,
+  on_first: AttemptIndex,
+  second: AttemptIndex,
+  on_second: AttemptIndex,
+  side: Side,
+}
 
 // Turns generated numbers into a move that names real bars and joints.
 pub fn Attempt.on(self, frame: Frame) -> Move {
@@ -47,6 +55,9 @@ pub fn Attempt.on(self, frame: Frame) -> Move {
     @side,
   )
 }
+
+// One of the seven listed jobs.
+pub type JobIndex = Int where 0 <= it < 7
 
 pub type PairCount = Int where 1 <= it <= 8
 
@@ -67,8 +78,8 @@ pub fn random_crane(lot: Lot, seed: u16, most_pairs: PairCount) -> List<Move> {
 
 expect random_crane(test_lot(), 1, 8).size == 8
 
-// A slow model of a change, from the ticket's words: the bars are listed in the order that they
-// were pinned, and the one at `place` is replaced or exchanged.
+// A slow model of a change, which shares nothing with change.stet: the bars are listed in the order
+// that they were pinned, and the one at `place` is replaced or exchanged.
 pub fn rebarred(crane: [Move], place: Size, replacement: Bar) -> List<Move> {
   var bars = crane.flat_map(move => [move.first.bar, move.second.bar])
   if bars.find(replacement) is some(other) {

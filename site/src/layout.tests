@@ -1,15 +1,16 @@
 // Where the parts of the page are, on screens of different shapes.
 import test_tabs { BoundingBox, BrowserTab, css, wait }
 import ./catalog { jobs }
-import ./helpers { PairCount, random_crane }
-import ./playing { JobIndex, follow_hints, holds, member_count, open_phone, saved_on }
+import ./helpers { JobIndex, PairCount, random_crane }
+import ./measuring { encloses }
+import ./playing { follow_hints, member_count, open_phone, saved_on }
 
 with test_tabs
 
 fn expect_test_in_view(tab: BrowserTab, width: Int, height: Int) {
   screen = BoundingBox { x: 0.0, y: 0.0, width: F64(width), height: F64(height) }
   (scene, headline) = (tab.bounding_box(css("#scene")), tab.bounding_box(css(".verdict h3")))
-  expect holds(screen, scene) and holds(screen, headline) and not scene.overlaps(headline)
+  expect encloses(screen, scene) and encloses(screen, headline) and not scene.overlaps(headline)
   expect not tab.overflows_horizontally(css("html"))
   expect not tab.overflows_horizontally(css(".readings"))
 }

@@ -2,8 +2,9 @@ import test_tabs { BrowserTab, css, open_tab, wait }
 import ./catalog { jobs }
 import ./frame { Frame }
 import ./geometry { cross, direction }
-import ./helpers { PairCount, random_crane }
-import ./playing { JobIndex, Width, follow_hints, holds, open_on, pin, prompt }
+import ./helpers { JobIndex, PairCount, random_crane }
+import ./measuring { Width, encloses }
+import ./playing { follow_hints, numbers_in, open_on, pin, prompt, translation_of }
 
 with test_tabs
 
@@ -19,7 +20,7 @@ fn expect_tags_apart(tab: BrowserTab) {
 
 fn expect_tags_inside(tab: BrowserTab) {
   scene = tab.bounding_box(css("#scene"))
-  for tag in tab.bounding_boxes(css(".tag")) { expect holds(scene, tag) }
+  for tag in tab.bounding_boxes(css(".tag")) { expect encloses(scene, tag) }
 }
 
 // Whether none of these tags covers a joint's letter or the hook point's words.
@@ -107,20 +108,11 @@ test "a bar that snaps is drawn in two pieces, and its tag picks it" {
   expect prompt(tab).starts_with("Pick a spare bar to replace BC (6 m slender),")
 }
 
-fn numbers_in(attribute: Text?) -> List<F64> {
-  (attribute else "").split_in(ascii_set(" ()MHQle")).filter_map(part => part.to_float())
-}
-
-fn place_of(tab: BrowserTab, target: Str) -> Point {
-  [x, y] = numbers_in(tab.attribute(target, "transform")) else panic("it has no place")
-  Point { x, y }
-}
-
 // The tag's middle is on the line that's drawn for the bar, whether that's straight, bowed or
 // broken.
 fn expect_on_its_bar(tab: BrowserTab, name: Str) {
-  (from, to) = (place_of(tab, "Joint {name[..1]}"), place_of(tab, "Joint {name[1..]}"))
-  (step, forward) = (place_of(tab, css("[data-bar={name}]")) - from, direction(from, to))
+  (from, to) = (translation_of(tab, "Joint {name[..1]}"), translation_of(tab, "Joint {name[1..]}"))
+  (step, forward) = (translation_of(tab, css("[data-bar={name}]")) - from, direction(from, to))
   along = step.x * forward.x + step.y * forward.y
   aside = cross(forward, step) * if to.x < from.x { -1.0 } else { 1.0 }
   path = numbers_in(tab.attribute(css("[data-name={name}] .paint"), "d"))

@@ -3,7 +3,7 @@ import test_tabs { BrowserTab, css, wait }
 import ./catalog { jobs }
 import ./frame { Frame }
 import ./geometry { direction, distance, midpoint }
-import ./playing { drawn_at, follow_hints, open_on, open_phone, pin_weak_crane, place_of, prompt }
+import ./playing { drawn_at, follow_hints, open_on, open_phone, pin_weak_crane, heap_place, prompt }
 import ./words
 
 with test_tabs
@@ -84,7 +84,7 @@ test "a press on a joint never picks a bar that ends there" {
 test "a bar or a joint of the new shape counts as the one that has its name" {
   set_time_limit(60s)
   tab = open_on(jobs[1], jobs[1].plan)
-  tab.click(place_of("BD"))
+  tab.click(heap_place("BD"))
   (new_d, new_e) = (Point { x: 8.29, y: 7.49 }, Point { x: 14.63, y: 10.48 })
   for leftward in [0.0, 0.3] {
     tab.click("7 m medium bar")

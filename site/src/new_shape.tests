@@ -2,21 +2,21 @@ import random
 import test_tabs { BrowserTab, css, open_tab }
 import ./catalog { jobs }
 import ./frame { Move, Refusal }
-import ./helpers { PairCount, pinned_from_scratch, random_crane, rebarred }
+import ./helpers { JobIndex, PairCount, pinned_from_scratch, random_crane, rebarred }
+import ./measuring { expect_gap_in_view }
 import ./playing {
-  JobIndex, build_by_hints, expect_gap_in_view, joint_at, joints, open_on, outcome, pin, place_of,
-  saved_text,
+  build_by_hints, coordinates, heap_place, joints, open_on, outcome, pin, saved_text,
 }
 
 with test_tabs
 
 fn new_joint(tab: BrowserTab, letter: Str) -> Text {
-  joint_at(tab, css(".new-joint", text: letter))
+  coordinates(tab, css(".new-joint", text: letter))
 }
 
 test "the new shape is drawn over the old, until the change is dropped" {
   tab = open_on(jobs[1], jobs[1].plan)
-  tab.click(place_of("BD"))
+  tab.click(heap_place("BD"))
   expect tab.attribute(css(".member[aria-pressed=true]"), "data-name") == "BD"
   expect tab.count(css(".new-shape")) == 0
   tab.click("7 m medium bar")
@@ -30,13 +30,13 @@ test "the new shape is drawn over the old, until the change is dropped" {
 
 test "a change that's refused is drawn up to its refused pair, with the reason" {
   tab = open_on(jobs[1], jobs[1].plan)
-  tab.click(place_of("BC"))
+  tab.click(heap_place("BC"))
   tab.click("5 m medium bar")
   expect tab.count(css(".new-bar")) == 0 and tab.count(css(".refused-bar")) == 2
   expect tab.texts(css(".gap text")) == ["Too flat to be rigid"]
   tab.click("Cancel")
 
-  tab.click(place_of("AC"))
+  tab.click(heap_place("AC"))
   tab.click("4 m slender bar")
   expect tab.texts(css(".new-joint")) == ["C", "D"] and tab.count(css(".new-bar")) == 4
   expect tab.count(css(".refused-bar")) == 2 and tab.texts(css(".reason text")) == ["Off the site"]
@@ -55,7 +55,7 @@ test "on a phone, a change in the last job is refused for a gap, and another for
   expect not tab.overflows_horizontally(css("html"))
   tab.click("Cancel")
 
-  tab.click(place_of("DE"))
+  tab.click(heap_place("DE"))
   tab.click("4 m stout bar")
   expect outcome(tab) == "Joint E couldn't be pinned. Too near the wires."
   expect tab.texts(css(".reason text")) == ["Too near the wires"]
@@ -67,8 +67,8 @@ test "a change is refused at a joint that wouldn't move, if another would crowd 
   tab.click("Job 2: The Piano")
   pin(tab, "6 m medium", "A", "5 m medium", "B", "Swing up")
   pin(tab, "5 m slender", "A", "6 m stout", "B", "Swing up")
-  tab.click(place_of("AC"))
-  tab.click(place_of("BC"))
+  tab.click(heap_place("AC"))
+  tab.click(heap_place("BC"))
   expect outcome(tab) == "Joint D couldn't be pinned. Too close to joint C."
   expect tab.attribute(css(".reason .cross"), "transform") == tab.attribute("Joint D", "transform")
 }
@@ -91,7 +91,7 @@ fn trials(index: JobIndex, seed: u16, pairs: PairCount) -> (BrowserTab, List<Tri
   (open_on(job, crane), all)
 }
 
-fn pick(tab: BrowserTab, trial: Trial) {
+fn pick_both_bars(tab: BrowserTab, trial: Trial) {
   for bar in [trial.bar, trial.replacement] {
     tab.press_in(css(".bars [aria-label^=\"{words.bar_name(bar)} \"]"), "enter")
   }
@@ -107,7 +107,7 @@ test "on any crane, a change is drawn as if pinned from scratch, and is made as 
   var rng = random.new(Int(seed))
   trial = rng.choice(all) else panic("it has no bars")
   before = (joints(tab), saved_text(tab))
-  pick(tab, trial)
+  pick_both_bars(tab, trial)
 
   frame = trial.frame
   expect tab.count(css(".new-bar")) == frame.members.size
@@ -142,7 +142,7 @@ test "on a phone, the picture steps back for a gap that's off the lot, until the
     (tab, all) = trials(index, 1, 8)
     tab.resize(390, 800)
     for trial in rng.sample(all.filter(has_gap_off_lot), 3) {
-      pick(tab, trial)
+      pick_both_bars(tab, trial)
       expect_gap_in_view(tab)
       tab.press("escape")
       expect tab.attribute(css("#scene"), "viewBox") == "-20 -620 1000 660"

@@ -23,7 +23,7 @@ fn offered(tab: BrowserTab) -> List<Text> {
   offers
 }
 
-fn pick(tab: BrowserTab, offer: Str) {
+fn pick_odd_job(tab: BrowserTab, offer: Str) {
   tab.click("Pick an odd job")
   tab.click(offer)
 }
@@ -42,7 +42,7 @@ test "an odd job that was finished over par can be reopened for its star" {
   tab.reload()
   expect offered(tab) == ["1 ✓", "2"]
 
-  pick(tab, "Odd Job 1: done")
+  pick_odd_job(tab, "Odd Job 1: done")
   expect job_title(tab) == "Odd Job 1" and member_count(tab) == 10 and best(tab) == "10 bars ✓"
   tab.click("Undo")
   tab.click("Load test")
@@ -51,7 +51,7 @@ test "an odd job that was finished over par can be reopened for its star" {
   expect job_title(tab) == "Odd Job 2" and member_count(tab) == 2
 
   // Neither a worse crane nor none at all takes the star away.
-  pick(tab, "Odd Job 1: done within par")
+  pick_odd_job(tab, "Odd Job 1: done within par")
   pin(tab, "7 m stout", "A", "8 m slender", "B", "Swing up")
   tab.click("Load test")
   tab.click("Start over")
@@ -64,7 +64,7 @@ test "the finished, the first unfinished and the open one are offered in order o
   bests = Map.of([10, 1, 3], number => (odd_jobs.id(number), Size(12)))
   tab = open_with(Progress { last_job: "odd-7", bests })
   expect offered(tab) == ["1 ✓", "2", "3 ✓", "7", "10 ✓"]
-  pick(tab, "Odd Job 10: done")
+  pick_odd_job(tab, "Odd Job 10: done")
   expect offered(tab) == ["1 ✓", "2", "3 ✓", "10 ✓"]
   tab.click("Odd jobs")
   expect job_title(tab) == "Odd Job 2"

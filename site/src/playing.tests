@@ -1,25 +1,20 @@
-// Steps that the page tests share.
+// What the page tests share: opening the page, playing on it, and reading it back. Boxes are in
+// measuring.tests, and what needs no page is in helpers.tests.
 import json
-import test_tabs { BoundingBox, BrowserTab, css, open_blank_tab, open_tab }
+import test_tabs { BrowserTab, css, open_blank_tab, open_tab }
 import ./frame { Move }
 import ./geometry { Point }
 import ./job { Job }
 import ./odd_jobs
 import ./progress { Progress }
 
-pub type JobIndex = Int where 0 <= it < 7
-pub type Width = Int where 320 <= it <= 1920
+// Opening the page
 
 pub fn saved_on(job: Job, crane: [Move]) -> Progress {
   var saved = Progress { last_job: job.id }
   saved.keep_crane(job.id, crane)
   saved
 }
-
-pub fn saved_text(tab: BrowserTab) -> Text { tab.stored(:local, "progress") else "" }
-
-// An open page hears this as another tab's doing.
-pub fn overwrite_saved(tab: BrowserTab, text: Str) { tab.store(:local, "progress", text) }
 
 pub fn open_on(job: Job, crane: [Move]) -> BrowserTab { open_with(saved_on(job, crane)) }
 
@@ -47,6 +42,22 @@ pub fn open_phone(width: Int, height: Int, saved: Progress? = none) -> BrowserTa
   tab
 }
 
+pub fn build_by_hints(job_button: Str) -> BrowserTab {
+  tab = open_tab("/")
+  tab.click(job_button)
+  follow_hints(tab)
+  tab
+}
+
+// Storage
+
+pub fn saved_text(tab: BrowserTab) -> Text { tab.stored(:local, "progress") else "" }
+
+// An open page hears this as another tab's doing.
+pub fn overwrite_saved(tab: BrowserTab, text: Str) { tab.store(:local, "progress", text) }
+
+// Playing
+
 pub fn hold(tab: BrowserTab, bar: Str, joint: Str) {
   tab.click("{bar} bar")
   tab.click("Joint {joint}")
@@ -70,7 +81,8 @@ pub fn pin_weak_crane(tab: BrowserTab) {
   pin(tab, "8 m slender", "B", "4 m medium", "C", "Swing right")
 }
 
-pub fn prompt(tab: BrowserTab) -> Text { tab.texts(css(".prompt")).join("") }
+// A bar of the crane, by its place in the heap.
+pub fn heap_place(name: Str) -> Text { css(".used[aria-label$=\" {name}\"]") }
 
 pub fn follow_hints(tab: BrowserTab) {
   loop {
@@ -80,65 +92,11 @@ pub fn follow_hints(tab: BrowserTab) {
   }
 }
 
-pub fn job_title(tab: BrowserTab) -> Text { tab.texts(css(".brief h2")).join("") }
-
-// The figure that the brief gives under this label, such as "Par".
-pub fn fact(tab: BrowserTab, label: Text) -> Text? {
-  tab.texts(css(".facts dd"))[try tab.texts(css(".facts dt")).find(label)]
-}
-
-pub fn best(tab: BrowserTab) -> Text? { fact(tab, "Your best") }
-
-// The load test's table, with each row's cells joined by " | ".
-pub fn table_rows(tab: BrowserTab) -> List<Text> {
-  tab.texts(css(".readings tbody td")).chunks(4).map(cells => cells.join(" | "))
-}
-
-pub fn member_count(tab: BrowserTab) -> Int { tab.count(css(".member")) }
-
-// The heap's empty places, each as its bar and the name that it shows.
-pub fn used_bars(tab: BrowserTab) -> List<Text> {
-  (bars, names) = (tab.texts(css(".used > span")), tab.texts(css(".used .name")))
-  List.filled_by(bars.size, i => "{bars[i]} {names[i]}")
-}
-
-// A bar of the crane, by its place in the heap.
-pub fn place_of(name: Str) -> Text { css(".used[aria-label$=\" {name}\"]") }
-
-pub fn outcome(tab: BrowserTab) -> Text { tab.texts(css(".outcome")).join("") }
-
-// Where a joint or a tag is drawn, in meters.
-pub fn drawn_at(tab: BrowserTab, target: Str) -> Point {
-  place = tab.attribute(target, "transform") else ""
-  [x, y] = place.split_in(ascii_set(" ()")).filter_map(part => part.to_float()) else {
-    panic("it has no place")
-  }
-
-  Point { x: x / 40.0, y: y / -40.0 }
-}
-
-pub fn joint_at(tab: BrowserTab, target: Str) -> Text {
-  at = drawn_at(tab, target)
-  "({at.x.to_fixed(2)}, {at.y.to_fixed(2)})"
-}
-
-// Where all the crane's joints are drawn.
-pub fn joints(tab: BrowserTab) -> List<Text> {
-  tab.texts(css(".joint")).map(letter => tab.attribute("Joint {letter}", "transform") else "")
-}
-
 // Runs the load test, and gives its headline, its named bar and that bar's percentage.
 pub fn load_test(tab: BrowserTab) -> Text {
   tab.click("Load test")
   (headline, cells) = (tab.texts(css(".verdict h3"))[0], tab.texts(css(".readings td b")))
   "{headline} | {cells[0]} {cells[1]}"
-}
-
-pub fn build_by_hints(job_button: Str) -> BrowserTab {
-  tab = open_tab("/")
-  tab.click(job_button)
-  follow_hints(tab)
-  tab
 }
 
 // Presses Tab until the target has the focus, and then the key.
@@ -152,24 +110,59 @@ pub fn tab_to(tab: BrowserTab, target: Str, key: Str) {
   tab.press(key)
 }
 
-pub fn holds(outer: BoundingBox, inner: BoundingBox) -> Bool {
-  outer.x <= inner.x
-    and outer.y <= inner.y
-    and inner.x + inner.width <= outer.x + outer.width
-    and inner.y + inner.height <= outer.y + outer.height
+// Reading what the page says
+
+pub fn job_title(tab: BrowserTab) -> Text { tab.texts(css(".brief h2")).join("") }
+
+// The figure that the brief gives under this label, such as "Par".
+pub fn fact(tab: BrowserTab, label: Text) -> Text? {
+  tab.texts(css(".facts dd"))[try tab.texts(css(".facts dt")).find(label)]
 }
 
-// How far apart two boxes are at their closest.
-fn space_between(a: BoundingBox, b: BoundingBox) -> F64 {
-  across = max(a.x - b.x - b.width, b.x - a.x - a.width)
-  down = max(a.y - b.y - b.height, b.y - a.y - a.height)
-  max(across, down)
+pub fn best(tab: BrowserTab) -> Text? { fact(tab, "Your best") }
+
+pub fn prompt(tab: BrowserTab) -> Text { tab.texts(css(".prompt")).join("") }
+
+pub fn outcome(tab: BrowserTab) -> Text { tab.texts(css(".outcome")).join("") }
+
+// The heap's empty places, each as its bar and the name that it shows.
+pub fn used_bars(tab: BrowserTab) -> List<Text> {
+  (bars, names) = (tab.texts(css(".used > span")), tab.texts(css(".used .name")))
+  List.filled_by(bars.size, i => "{bars[i]} {names[i]}")
 }
 
-pub fn expect_gap_in_view(tab: BrowserTab) {
-  (scene, label) = (tab.bounding_box(css("#scene")), tab.bounding_box(css(".gap text")))
-  ends = tab.bounding_boxes(css(".gap circle"))
-  expect ends.size == 2 and holds(scene, label)
-  for end in ends { expect holds(scene, end) and not label.overlaps(end) }
-  expect space_between(label, tab.bounding_box(css(".gap path"))) < label.height
+// The load test's table, with each row's cells joined by " | ".
+pub fn table_rows(tab: BrowserTab) -> List<Text> {
+  tab.texts(css(".readings tbody td")).chunks(4).map(cells => cells.join(" | "))
+}
+
+// Reading the picture
+
+pub fn member_count(tab: BrowserTab) -> Int { tab.count(css(".member")) }
+
+pub fn numbers_in(attribute: Text?) -> List<F64> {
+  (attribute else "").split_in(ascii_set(" ()MHQle")).filter_map(part => part.to_float())
+}
+
+// Where a joint, a tag or the load is drawn, in the picture's units.
+pub fn translation_of(tab: BrowserTab, target: Str) -> Point {
+  [x, y] = numbers_in(tab.attribute(target, "transform")) else panic("it has no place")
+  Point { x, y }
+}
+
+// The same, in meters.
+pub fn drawn_at(tab: BrowserTab, target: Str) -> Point {
+  at = translation_of(tab, target)
+  Point { x: at.x / 40.0, y: at.y / -40.0 }
+}
+
+// The same, as text such as "(9.14, 8.42)".
+pub fn coordinates(tab: BrowserTab, target: Str) -> Text {
+  at = drawn_at(tab, target)
+  "({at.x.to_fixed(2)}, {at.y.to_fixed(2)})"
+}
+
+// Where all the crane's joints are drawn.
+pub fn joints(tab: BrowserTab) -> List<Text> {
+  tab.texts(css(".joint")).map(letter => tab.attribute("Joint {letter}", "transform") else "")
 }

@@ -1,9 +1,9 @@
 import ./triangle { Length, misfit }
 
-type Centimeters = Int where 101 <= it <= 2400
+type SpanInCentimeters = Int where 101 <= it <= 2400
 
 test "the ends of a refused pair are drawn as far apart as its gap" (
-  span: Centimeters,
+  span: SpanInCentimeters,
   first: Length,
   second: Length,
 ) {

@@ -1,8 +1,8 @@
 import codec
 import test_tabs { BrowserTab, css, open_tab, wait }
 import ./playing {
-  best, build_by_hints, fact, follow_hints, job_title, joint_at, open_with_odd_plan, pin, pin_jib,
-  pin_mast, pin_weak_crane, prompt, table_rows,
+  best, build_by_hints, fact, follow_hints, job_title, coordinates, open_with_odd_plan, pin,
+  pin_jib, pin_mast, pin_weak_crane, prompt, table_rows,
 }
 
 with test_tabs
@@ -215,11 +215,11 @@ test "keys with nothing to act on leave the load hanging, and picking a bar sets
   tab = build_by_hints("Job 1: Over the Shed")
   tab.click("Load test")
   wait(3s)
-  expect joint_at(tab, css(".load")) == "(14.67, 6.00)"
+  expect coordinates(tab, css(".load")) == "(14.67, 6.00)"
   for key in ["t", "s", "ctrl+shift+z"] {
     tab.press(key)
     wait(100ms)
-    expect tab.is_visible("It holds!") and joint_at(tab, css(".load")) == "(14.67, 6.00)"
+    expect tab.is_visible("It holds!") and coordinates(tab, css(".load")) == "(14.67, 6.00)"
   }
 
   tab.click("6 m slender bar")
@@ -231,7 +231,7 @@ test "keys with nothing to act on leave the load hanging, and picking a bar sets
   tab.click("Load test")
   expect load_place(tab) == "translate(600 -68)"
   wait(3s)
-  expect joint_at(tab, css(".load")) == "(14.67, 6.00)"
+  expect coordinates(tab, css(".load")) == "(14.67, 6.00)"
 }
 
 test "with reduced motion, the load is lifted at once" {
@@ -239,7 +239,7 @@ test "with reduced motion, the load is lifted at once" {
   tab.set_reduced_motion(true)
   tab.click("Load test")
   wait(50ms)
-  expect joint_at(tab, css(".load")) == "(14.67, 6.00)"
+  expect coordinates(tab, css(".load")) == "(14.67, 6.00)"
 }
 
 test "a report never outlasts the frame that it's about" {

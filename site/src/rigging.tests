@@ -4,18 +4,17 @@ import ./bars { medium }
 import ./catalog { jobs }
 import ./draft { Draft }
 import ./frame { Frame, Move, pair }
-import ./helpers { PairCount, random_crane }
+import ./helpers { JobIndex, PairCount, random_crane }
 import ./job { Job }
-import ./playing {
-  JobIndex, Width, build_by_hints, expect_gap_in_view, hold, holds, open_on, place_of,
-}
+import ./measuring { Width, encloses, expect_gap_in_view }
+import ./playing { build_by_hints, heap_place, hold, open_on }
 import ./triangle { Misfit }
 import ./words { bar_name, joint_name }
 
 with test_tabs
 
 // Where some of the picture's parts are, from its own corner.
-fn layout(tab: BrowserTab) -> List<BoundingBox> {
+fn scenery_boxes(tab: BrowserTab) -> List<BoundingBox> {
   scene = tab.bounding_box(css("#scene"))
   tab.bounding_boxes(css("#scene, .street, .obstacle, .ring")).map(box => BoundingBox {
     ..box,
@@ -31,7 +30,7 @@ test "a gap that's off the lot is in view until its pair is put down" {
   tab = open_tab("/")
   tab.resize(each(390, 1366), 800)
   tab.click("Job 7: The Elephant")
-  before = layout(tab)
+  before = scenery_boxes(tab)
   hold(tab, "3 m medium", "A")
   hold(tab, "8 m slender", "B")
   wait(1s)
@@ -42,7 +41,7 @@ test "a gap that's off the lot is in view until its pair is put down" {
   expect_gap_in_view(tab)
 
   tab.click("Put the pair down")
-  expect layout(tab) == before
+  expect scenery_boxes(tab) == before
 }
 
 // Every pair of the frame's spare bars that makes no triangle.
@@ -132,8 +131,8 @@ test "a change that's refused far below the street has its label inside the usua
   set_time_limit(60s)
   tab = build_by_hints("Job 2: The Piano")
   tab.resize(each(390, 1366), 800)
-  for name in ["AC", "CD"] { tab.click(place_of(name)) }
+  for name in ["AC", "CD"] { tab.click(heap_place(name)) }
   expect tab.texts(css(".label")) == ["Below the street"]
-  expect holds(tab.bounding_box(css("#scene")), tab.bounding_box(css(".label")))
+  expect encloses(tab.bounding_box(css("#scene")), tab.bounding_box(css(".label")))
   expect tab.attribute(css("#scene"), "viewBox") == "-20 -620 1000 660"
 }

@@ -3,10 +3,10 @@ import test_tabs { css }
 import ./bars { medium, slender, stout }
 import ./catalog { jobs }
 import ./frame { Frame, Member, pair }
-import ./helpers { PairCount, random_crane }
+import ./helpers { JobIndex, PairCount, random_crane }
 import ./load_test { Reading }
 import ./odd_jobs
-import ./playing { JobIndex, hold, job_title, open_on, open_with, prompt, table_rows, used_bars }
+import ./playing { hold, job_title, open_on, open_with, prompt, table_rows, used_bars }
 import ./progress { Progress }
 import ./tags
 
@@ -20,7 +20,7 @@ fn sense_of(reading: Reading) -> Str {
   if reading.force == 0 { "idle" } else if reading.force > 0 { "pull" } else { "push" }
 }
 
-fn drawn_at(point: Point) -> Text {
+fn transform_for(point: Point) -> Text {
   "translate({(40.0 * point.x).round_to(2)} {(-40.0 * point.y).round_to(2)})"
 }
 
@@ -34,13 +34,14 @@ test "any crane is drawn as it stands, and the heap names just its bars" (
   crane = random_crane(job.lot, seed, pairs)
   (frame, tab) = (Frame.built(job.lot, crane), open_on(job, crane))
   for joint, at in frame.joints {
-    expect tab.attribute("Joint {letter(joint)}", "transform") == drawn_at(at)
+    expect tab.attribute("Joint {letter(joint)}", "transform") == transform_for(at)
   }
 
   expect tab.count(css(".member")) == frame.members.size
   for member in frame.members {
     drawn = "[data-name={name_of(member)}]"
-    expect tab.attribute(css("{drawn} > g"), "transform") == drawn_at(frame.joints[member.from])
+    expect tab.attribute(css("{drawn} > g"), "transform")
+      == transform_for(frame.joints[member.from])
     expect tab.attribute(css("{drawn} .paint"), "d") == "M0 0H{40 * member.bar.length}"
   }
 

@@ -2,9 +2,7 @@ import random
 import ./catalog { jobs }
 import ./frame { Frame }
 import ./geometry { distance }
-import ./helpers { PairCount, random_crane }
-
-type JobIndex = Int where 0 <= it < 7
+import ./helpers { JobIndex, PairCount, random_crane }
 
 test "a bar only goes without a tag if the edge, writing and more loaded bars' tags leave no room" (
   index: JobIndex,
