@@ -1,7 +1,7 @@
 // What the tests of the rules share: a lot, random cranes and slow models.
 import random
 import ./bars { Bar, medium, slender, stout }
-import ./frame { Frame, Move, Refusal, pair }
+import ./frame { Frame, Member, Move, Refusal, pair }
 import ./geometry { Area, Point }
 import ./lot { Lot, Obstacle }
 import ./triangle { Side }
@@ -107,3 +107,8 @@ pub fn pinned_from_scratch(lot: Lot, crane: [Move]) -> (Frame, Refusal?) {
 pub fn steelwork(frame: Frame) -> List<(Bar, Point, Point)> {
   frame.members.map(member => (member.bar, frame.joints[member.from], frame.joints[member.to]))
 }
+
+// These name joints and bars without words.stet, so that a slip there can't move the tests too.
+pub fn letter_of(joint: Size) -> Text { "ABCDEFGHIJ"[joint..joint + 1] }
+
+pub fn name_of(member: Member) -> Text { letter_of(member.from) + letter_of(member.to) }

@@ -49,12 +49,31 @@ pub fn build_by_hints(job_button: Str) -> BrowserTab {
   tab
 }
 
+pub fn finish_two_jobs() -> BrowserTab {
+  tab = open_tab("/")
+  for job in ["Job 1: Over the Shed", "Job 2: The Piano"] {
+    tab.click(job)
+    follow_hints(tab)
+    tab.click("Load test")
+  }
+
+  tab
+}
+
 // Storage
+
+pub const loss_notice = "Some saved progress couldn't be read."
 
 pub fn saved_text(tab: BrowserTab) -> Text { tab.stored(:local, "progress") else "" }
 
 // An open page hears this as another tab's doing.
 pub fn overwrite_saved(tab: BrowserTab, text: Str) { tab.store(:local, "progress", text) }
+
+pub fn damage_saved(tab: BrowserTab, sound: Str, damaged: Str) {
+  text = saved_text(tab)
+  expect text.count(sound) == 1
+  overwrite_saved(tab, text.replace(sound, damaged))
+}
 
 // Playing
 
@@ -120,6 +139,11 @@ pub fn fact(tab: BrowserTab, label: Text) -> Text? {
 }
 
 pub fn best(tab: BrowserTab) -> Text? { fact(tab, "Your best") }
+
+// The open job's title, the bars in its frame, and its best if it has one.
+pub fn job_summary(tab: BrowserTab) -> List<Text> {
+  [some(job_title(tab)), fact(tab, "In the frame"), best(tab)].filter_map(text => text)
+}
 
 pub fn prompt(tab: BrowserTab) -> Text { tab.texts(css(".prompt")).join("") }
 

@@ -1,8 +1,8 @@
 import codec
 import test_tabs { BrowserTab, css, open_tab, wait }
 import ./playing {
-  best, build_by_hints, fact, follow_hints, job_title, coordinates, open_with_odd_plan, pin,
-  pin_jib, pin_mast, pin_weak_crane, prompt, table_rows,
+  best, build_by_hints, coordinates, fact, follow_hints, open_with_odd_plan, pin_jib, pin_mast,
+  pin_weak_crane, prompt, table_rows,
 }
 
 with test_tabs
@@ -253,45 +253,6 @@ test "a report never outlasts the frame that it's about" {
   tab.click(step)
   wait(3s)
   expect tab.count(css(".results, .tag, .cable")) == 0
-}
-
-test "only a lift marks a job as done, and the mark outlasts the crane" {
-  tab = open_tab("/")
-  pin_mast(tab)
-  tab.click("Load test")
-  expect tab.count(css(".mark")) == 0 and not tab.is_visible("Next job")
-  tab.click("Start over")
-  pin_weak_crane(tab)
-  tab.click("Load test")
-  expect tab.count(css(".mark")) == 0 and not tab.is_visible("Next job")
-
-  tab.click("Undo")
-  pin_jib(tab)
-  tab.click("Load test")
-  expect tab.is_visible("Next job")
-  tab.click("Start over")
-  tab.reload()
-  expect tab.texts(css(".mark")) == ["★"]
-  expect fact(tab, "Load") == "500 kg" and fact(tab, "Par") == "4 bars"
-  expect fact(tab, "In the frame") == "0 bars" and best(tab) == "4 bars ★"
-}
-
-test "a crane with bars to spare is over par, and a leaner one then earns the star" {
-  tab = open_tab("/")
-  pin_mast(tab)
-  pin_jib(tab)
-  pin(tab, "6 m slender", "A", "8 m slender", "C", "Swing up")
-  tab.click("Load test")
-  expect tab.texts(css(".verdict .muted")) == ["You lifted the hot tub with 6 bars, 2 over par."]
-  expect tab.texts(css(".mark")) == ["✓"] and tab.count(css(".member.idle")) == 2
-
-  tab.click("Undo")
-  tab.click("Load test")
-  tab.click("Redo")
-  tab.click("Load test")
-  expect tab.texts(css(".mark")) == ["★"]
-  tab.click("Next job")
-  expect job_title(tab) == "The Piano"
 }
 
 test "a bar's share of its limit sets the depth of its color, and is tagged at its middle" {

@@ -7,7 +7,7 @@ import ./frame { Frame, Move, pair }
 import ./helpers { JobIndex, PairCount, random_crane }
 import ./job { Job }
 import ./measuring { Width, encloses, expect_gap_in_view }
-import ./playing { build_by_hints, heap_place, hold, open_on }
+import ./playing { build_by_hints, heap_place, hold, open_on, prompt }
 import ./triangle { Misfit }
 import ./words { bar_name, joint_name }
 
@@ -23,6 +23,20 @@ fn scenery_boxes(tab: BrowserTab) -> List<BoundingBox> {
     width: box.width.round_to(1),
     height: box.height.round_to(1),
   })
+}
+
+// Joint A is 12.777 m from E, and 4.5 m from B.
+test "a gap is shown to the centimeter, whichever way the bars miss" {
+  (first, on_first, second, on_second, reason, gap) = each(
+    ("3 m medium", "A", "4 m slender", "E", "Even end to end, they leave", "5.78"),
+    ("3 m medium", "A", "8 m slender", "B", "The long one overshoots, leaving", "0.50"),
+  )
+
+  tab = open_on(jobs[6], jobs[6].plan[..3])
+  hold(tab, first, on_first)
+  hold(tab, second, on_second)
+  expect prompt(tab) == "These bars can't meet. {reason} a gap of {gap} m."
+  expect tab.texts(css(".gap text")) == ["Gap: {gap} m"]
 }
 
 test "a gap that's off the lot is in view until its pair is put down" {
