@@ -1,33 +1,15 @@
 // How much of the street the picture shows, and how large its labels are.
-import ./frame { Arm }
 import ./game
-import ./geometry { Point }
 import ./picture
-import ./poses
 
 // The picture steps back for as long as a gap would be outside it.
-pub live shown = picture.around(gap_ends())
+pub live shown = picture.around(game.gap?.ends else [])
 
 // A load test's tags are laid out for the usual picture.
 tested claim if game.report is not none { @shown == picture.usual }
 
 // A smaller picture has larger labels. The style sheets read this as --label-scale.
 pub var label_scale = scale_for_window()
-
-// The two ends of the pair in hand, or of the one that stops a change, if it makes no triangle.
-pub fn gap_ends() -> List<Point> {
-  if game.prospect is some(prospect) and prospect.snag is some(snag) and snag.reason is :misfit(_) {
-    return ends_of(snag.move.first, snag.move.second, prospect.frame.joints)
-  }
-
-  if game.outlook is not :misfit(_) { return [] }
-  (some(first), some(second)) = (game.draft.first.arm(), game.draft.second.arm()) else return []
-  ends_of(first, second, game.frame.joints)
-}
-
-fn ends_of(first: Arm, second: Arm, joints: [Point]) -> List<Point> {
-  poses.nearest_ends(joints[first.joint], first.bar.length, joints[second.joint], second.bar.length)
-}
 
 // These are the sizes at which style.css changes the layout.
 const upright_phone = "(max-width: 560px) and (orientation: portrait)"

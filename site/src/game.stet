@@ -8,6 +8,7 @@ import ./foreman { Hint }
 import ./frame { Frame }
 import ./job { Job }
 import ./odd_jobs
+import ./poses { Gap }
 import ./saving
 import ./serials { Serials }
 import ./take_down { take_down }
@@ -35,6 +36,7 @@ pub live draft = @activity.draft()
 pub live outlook = @draft.outlook(@frame)
 live change = if @activity is :change(picks) { picks.change() } else { none }
 pub live prospect = @change.map(it => it.prospect(@job.lot, @moves))
+pub live gap = gap_in_hand()
 pub live is_testing = @activity == :load_test
 pub live report = if @is_testing { @job.load(@frame) } else { none }
 pub live is_lifting = @report is some(report) and report.finishes(@frame)
@@ -51,6 +53,13 @@ tested claim @achieved.crane(@job.id) == @moves
 
 // A change in hand is of a bar that's in the crane.
 tested claim if @activity is :change(picks) { @frame.member_of(picks.bar) is not none }
+
+// The gap of the pair that stops the change, or else of the pair in hand. It's the same on either
+// side.
+fn gap_in_hand() -> Gap? {
+  if @prospect is some(prospect) { return poses.gap_of(try prospect.snag?.move, prospect.frame) }
+  poses.gap_of(try @draft.move(:left), @frame)
+}
 
 // Opening a job
 

@@ -7,7 +7,7 @@ import ./game
 import ./geometry { Point }
 import ./picture { head_radius, moved_to }
 import ./poses
-import ./rigging
+import ./refusals
 import ./steel
 import ./words
 
@@ -30,7 +30,11 @@ pub view Bars(prospect: Prospect) {
         />
       </g>
     }
-    if prospect.snag is some(snag) { <RefusedPair frame={frame} snag={snag}/> }
+    if prospect.snag is some(snag) {
+      for i, pose in poses.refused(snag.move, frame) key i {
+        <g class="refused-bar"><Placed bar={pose.bar} pin={pose.pin} heading={pose.heading}/></g>
+      }
+    }
   </g>
 }
 
@@ -38,25 +42,6 @@ view Placed(bar: Bar, pin: Point, heading: Point) {
   <steel.Pinned pin={pin} heading={heading} swings_from={heading}>
     <steel.Shape bar={bar}/>
   </steel.Pinned>
-}
-
-// Where the refused pair's joint would be, if its bars meet.
-fn tip_of(frame: Frame, snag: Snag) -> Point? {
-  frame.meeting_point(snag.move) catch _ { return none }
-}
-
-view RefusedPair(frame: Frame, snag: Snag) {
-  (first, second) = (snag.move.first, snag.move.second)
-
-  for i, (arm, mate) in [(first, second), (second, first)] key i {
-    pin = frame.joints[arm.joint]
-    heading = match tip_of(frame, snag) {
-      some(tip) => tip - pin
-      none => poses.straining(pin, arm.bar.length, frame.joints[mate.joint], mate.bar.length)
-    }
-
-    <g class="refused-bar"><Placed bar={arm.bar} pin={pin} heading={heading}/></g>
-  }
 }
 
 // The joints that would move.
@@ -75,13 +60,12 @@ pub view Joints(frame: Frame) {
   }
 }
 
+// Why there's no room for the refused pair's joint. One whose bars can't meet has a gap instead.
 pub view Reason(frame: Frame, snag: Snag) {
-  if snag.reason is :misfit(reason) {
-    <rigging.Gap reason={reason}/>
-  } else if tip_of(frame, snag) is some(tip) {
-    <g class="reason" aria-hidden="true">
-      <rigging.Cross at={tip}/>
-      <rigging.Label at={tip} text={words.refusal(snag.reason)}/>
-    </g>
-  }
+  tip = frame.meeting_point(snag.move) catch _ { return }
+
+  <g class="reason" aria-hidden="true">
+    <refusals.Cross at={tip}/>
+    <refusals.Label at={tip} reason={snag.reason}/>
+  </g>
 }

@@ -130,9 +130,8 @@ test "on any crane, a change is drawn as if pinned from scratch, and is made as 
 
 fn has_gap_off_lot(trial: Trial) -> Bool {
   if trial.refusal is not some(:misfit(_)) { return false }
-  (Move { first, second, .. }, pins) = (trial.crane[trial.frame.pair_count()], trial.frame.joints)
-  poses.nearest_ends(pins[first.joint], first.bar.length, pins[second.joint], second.bar.length)
-    .any(end => not picture.usual.has(end))
+  gap = poses.gap_of(trial.crane[trial.frame.pair_count()], trial.frame) else panic("it has no gap")
+  gap.ends.any(end => not picture.usual.has(end))
 }
 
 test "on a phone, the picture steps back for a gap that's off the lot, until the change is dropped" {

@@ -8,6 +8,7 @@ import ./margins { Margins }
 import ./new_shape
 import ./picture
 import ./preview { Preview }
+import ./refusals
 import ./rigging
 import ./sag
 import ./scenery { Scenery }
@@ -47,7 +48,7 @@ pub view Scene() {
       <new_shape.Joints frame={prospect.frame}/>
       if prospect.snag is some(snag) { <new_shape.Reason frame={prospect.frame} snag={snag}/> }
     }
-    if game.outlook is :misfit(reason) { <rigging.Gap reason={reason}/> }
+    if game.gap is some(gap) { <refusals.Gap gap={gap}/> }
     if game.report is some(report) {
       <loading.Tags report={report} shape={@shape}/>
       <loading.Legend/>

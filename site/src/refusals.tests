@@ -1,3 +1,4 @@
+// The gaps and the labels of pairs that can't be pinned.
 import random
 import test_tabs { BoundingBox, BrowserTab, css, open_tab, wait }
 import ./bars { medium }
