@@ -13,7 +13,7 @@ import ./words
 
 pub view Members(frame: Frame, shape: sag.Shape) {
   for i, member in frame.members key (game.serials.of_joint[member.to], i % 2) {
-    pin = shape.joints[member.from]
+    span = shape.span(i)
     mate = frame.members[i ^ 1]
     reading = game.report.map(report => report.readings[i])
     <g
@@ -29,16 +29,13 @@ pub view Members(frame: Frame, shape: sag.Shape) {
       on.keydown.enter={game.choose(:bar(member.bar))}
       on.keydown.space.prevent={game.choose(:bar(member.bar))}
     >
-      <path class="glow" d={picture.path([pin, shape.joints[member.to]])}/>
+      <path class="glow" d={picture.path([span.from, span.to])}/>
       <steel.Pinned
-        pin={pin}
-        heading={shape.joints[member.to] - pin}
-        swings_from={poses.waiting(pin, shape.joints[mate.from])}
+        pin={span.from}
+        heading={span.to - span.from}
+        swings_from={poses.waiting(span.from, shape.joints[mate.from])}
       >
-        // A bar that points left is flipped, so that it too bows away from the roofs below.
-        <g transform="scale(1 {if shape.joints[member.to].x < pin.x { -1 } else { 1 }})">
-          <steel.Shape bar={member.bar} give={shape.gives[i]}/>
-        </g>
+        <g transform="scale(1 {span.flip()})"><steel.Shape bar={span.bar} give={span.give}/></g>
       </steel.Pinned>
     </g>
   }

@@ -57,7 +57,7 @@ fn press_tag(bar: Bar, joints: [Point], event: PointerEvent) {
 
 // The tags are laid out for the frame as it will settle, and ride there on their bars.
 pub view Tags(report: Report, shape: sag.Shape) {
-  live settled = sag.under_load(game.frame, report, game.job.weight, 1.0)
+  live settled = sag.under_load(game.frame, report, 1.0)
   live laid_out = tags.lay_out(report, @settled, game.job.lot.hook, camera.label_scale)
 
   for tag in @laid_out.filter_map(tag => tag).sorted_by(tag => tag.bar) {
@@ -69,7 +69,7 @@ pub view Tags(report: Report, shape: sag.Shape) {
       data-bar={name}
       role="presentation"
       on.click={press_tag(reading.member.bar, shape.joints, event)}
-      transform={moved_to(tags.drawn_at(tag, report, shape, @settled, strain.level))}
+      transform={moved_to(tags.middle_of(tag, shape, @settled, strain.level))}
     >
       <g>
         <rect

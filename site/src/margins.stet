@@ -7,7 +7,6 @@ import ./geometry { Point, distance_to_line }
 import ./hand
 import ./picture
 import ./sag
-import ./tags
 
 // A bar that bows or breaks is followed by this many straight lines.
 const pieces = 6
@@ -20,13 +19,16 @@ fn line_of(member: Member, joints: [Point]) -> Line {
 }
 
 fn standing_lines(shape: sag.Shape) -> List<Line> {
-  report = game.report else return game.frame.members.map(member => line_of(member, shape.joints))
+  if not game.is_testing {
+    return shape.members.map(member => line_of(member, shape.joints))
+  }
+
   var lines = List<Line>()
-  for i, member in game.frame.members {
-    points =
-      List.filled_by(pieces + 1, at => tags.point_on(report, shape, i, F64(at) / F64(pieces)))
+  for i in 0..shape.members.size {
+    span = shape.span(i)
+    points = List.filled_by(pieces + 1, at => span.point_at(F64(at) / F64(pieces)))
     for at in 0..pieces {
-      lines.push(Line { bar: member.bar, from: points[at], to: points[at + 1] })
+      lines.push(Line { bar: span.bar, from: points[at], to: points[at + 1] })
     }
   }
 

@@ -55,7 +55,7 @@ test "any crane's load test shows its own forces, and names its worst bar" (
   }
 
   // Each bar that has room has a tag, and a named bar that fails has its name on it.
-  laid_out = tags.lay_out(report, sag.under_load(frame, report, job.weight, 1.0), job.lot.hook, 1.0)
+  laid_out = tags.lay_out(report, sag.under_load(frame, report, 1.0), job.lot.hook, 1.0)
   tagged = laid_out.filter_map(tag => tag?.bar).sorted().map(bar => report.readings[bar])
   others = tagged.filter(reading => report.holds() or reading != report.worst())
   expect tab.texts(css(".tag:not(.worst)")) == others.map(reading => "{reading.percent()}%")

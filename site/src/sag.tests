@@ -3,7 +3,7 @@ import ./frame { pair }
 import ./helpers { Attempt, jib, mast, test_lot }
 
 fn sagged(frame: Frame, weight: Int) -> Shape {
-  under_load(frame, load_test.run(frame, weight) else panic("the frame has no bars"), weight, 1.0)
+  under_load(frame, load_test.run(frame, weight) else panic("the frame has no bars"), 1.0)
 }
 
 test "a frame that holds doesn't move" {

@@ -22,7 +22,7 @@ fn targets() -> List<Point> {
 
 pub view Scene() {
   live shape = if game.report is some(report) {
-    sag.under_load(game.frame, report, game.job.weight, strain.level)
+    sag.under_load(game.frame, report, strain.level)
   } else {
     sag.at_rest(game.frame)
   }

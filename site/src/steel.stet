@@ -1,6 +1,6 @@
 // The drawing of one bar, which is the same in the heap and in the frame.
 import ./bars { Bar, Gauge }
-import ./geometry { Point }
+import ./geometry { Point, direction }
 import ./picture { moved_to, turn, units }
 
 table thickness(gauge: Gauge) -> Int {
@@ -28,12 +28,28 @@ const kink_per_give = 2.5
 fn rise(span: F64, give: F64) -> F64 { (3.0 * span * -give / 8.0).sqrt() }
 
 // How far that outline is above the straight line between its ends, this share of the way along.
-pub fn bend(length: F64, give: F64, share: F64) -> F64 {
+fn bend(length: F64, give: F64, share: F64) -> F64 {
   span = length + give
   if give < 0.0 { return 4.0 * rise(span, give) * share * (1.0 - share) }
   (half, kink) = (length / 2.0, give * kink_per_give)
   if share * span <= half { return -kink * share * span / half }
   if (1.0 - share) * span <= half { kink * (1.0 - share) * span / half } else { 0.0 }
+}
+
+// A bar that's drawn between two joints, which have moved `give` further apart than its length.
+pub data Span { bar: Bar, from: Point, to: Point, give: F64 }
+
+// It's -1 for a bar that points left, which is flipped so that it too bows away from the roofs
+// below.
+pub fn Span.flip(self) -> Int {
+  if @to.x < @from.x { -1 } else { 1 }
+}
+
+// The point that's this share of the way along the bar, as it's drawn.
+pub fn Span.point_at(self, share: F64) -> Point {
+  (forward, length) = (direction(@from, @to), F64(@bar.length))
+  upward = Point { x: -forward.y, y: forward.x } * F64(@flip())
+  @from + forward * ((length + @give) * share) + upward * bend(length, @give, share)
 }
 
 // It lies along the x axis, from the origin. Its color is the CSS variable --paint.

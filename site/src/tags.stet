@@ -1,11 +1,10 @@
 // Which bars get a tag in the load test, and where. The sizes here are those that the views and
 // their style sheets draw, in the picture's units, with room for a wide font.
-import ./geometry { Area, Point, direction, distance }
+import ./geometry { Area, Point, distance }
 import ./load_test { Report }
 import ./packing { Tag }
 import ./picture { units_per_meter }
 import ./sag { Shape }
-import ./steel
 
 const outline = 2.5
 
@@ -25,20 +24,10 @@ pub fn pill(report: Report, bar: Size) -> Pill {
   Pill { width: 46.0 + 10.0 * extra_digits, height: 20.0 }
 }
 
-// The point that's this share of the way along a bar, as the bar is drawn.
-pub fn point_on(report: Report, shape: Shape, bar: Size, share: F64) -> Point {
-  member = report.readings[bar].member
-  (from, to) = (shape.joints[member.from], shape.joints[member.to])
-  forward = direction(from, to)
-  upward = Point { x: -forward.y, y: forward.x } * if to.x < from.x { -1.0 } else { 1.0 }
-  (length, give) = (F64(member.bar.length), shape.gives[bar])
-  from + forward * ((length + give) * share) + upward * steel.bend(length, give, share)
-}
-
 // A tag rides on its bar, and as `strain` runs from 0 to 1, it arrives where it was laid out.
-pub fn drawn_at(tag: Tag, report: Report, shape: Shape, settled: Shape, strain: F64) -> Point {
-  off_its_bar = tag.box.middle() - point_on(report, settled, tag.bar, tag.share)
-  point_on(report, shape, tag.bar, tag.share) + off_its_bar * strain
+pub fn middle_of(tag: Tag, shape: Shape, settled: Shape, strain: F64) -> Point {
+  off_its_bar = tag.box.middle() - settled.span(tag.bar).point_at(tag.share)
+  shape.span(tag.bar).point_at(tag.share) + off_its_bar * strain
 }
 
 // Each bar's tag, if it has one, from the most loaded to the least. `shape` is the frame once the
@@ -106,11 +95,11 @@ fn hardest_first(report: Report) -> List<Size> {
 fn places(report: Report, shape: Shape, bar: Size, label_scale: F64) -> List<Tag> {
   claim result.size > 0 and every tag in result { tag.bar == bar }
 
-  size = pill(report, bar)
+  (size, span) = (pill(report, bar), shape.span(bar))
   rims = shape.joints.map(joint => box_around(joint, 26.0, 26.0, label_scale))
   all = List.filled_by(101, step => {
     share = 0.5 + F64(if step % 2 == 0 { -step / 2 } else { (step + 1) / 2 }) / 100.0
-    middle = point_on(report, shape, bar, share)
+    middle = span.point_at(share)
     Tag {
       bar,
       share,

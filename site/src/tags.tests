@@ -12,7 +12,7 @@ test "a bar only goes without a tag if the edge, writing and more loaded bars' t
   (job, scale) = (jobs[index], each(1.0, 1.3, 1.8))
   frame = Frame.built(job.lot, random_crane(job.lot, seed, pairs))
   report = job.load(frame) else panic("it has no bars")
-  shape = sag.under_load(frame, report, job.weight, 1.0)
+  shape = sag.under_load(frame, report, 1.0)
   tags = lay_out(report, shape, job.lot.hook, scale).filter_map(tag => tag)
   expect Set.of(tags.map(tag => tag.bar)).size == tags.size
   for bar, reading in report.readings {
@@ -44,9 +44,9 @@ test "wherever the named bar is, its tag is in the picture, and as near to it as
   (job, scale) = (jobs[index], each(1.0, 1.3, 1.8))
   frame = Frame.built(job.lot, random_crane(job.lot, seed, pairs))
   report = job.load(frame) else panic("it has no bars")
-  var rng = random.new(Int(seed)), shape = sag.under_load(frame, report, job.weight, 1.0)
+  var rng = random.new(Int(seed)), shape = sag.under_load(frame, report, 1.0)
   shift = Point { x: 30.0 * rng.float() - 3.0, y: 22.0 * rng.float() - 4.0 }
-    - point_on(report, shape, report.worst_index, 0.5)
+    - shape.span(report.worst_index).point_at(0.5)
   for edit joint in shape.joints { joint += shift }
 
   box = (lay_out(report, shape, job.lot.hook, scale)[0] else panic("it has no tag")).box
@@ -56,8 +56,7 @@ test "wherever the named bar is, its tag is in the picture, and as near to it as
   middle = Point { x: (box.left + box.right) / 2.0, y: (box.bottom + box.top) / 2.0 }
   expect way_in(box, middle) <= 1e-9
 
-  along =
-    List.filled_by(101, step => point_on(report, shape, report.worst_index, F64(step) / 100.0))
+  along = List.filled_by(101, step => shape.span(report.worst_index).point_at(F64(step) / 100.0))
   nearest = along.map(point => distance(point, middle)).min() else panic("there are 101")
   expect along.all(point => nearest <= way_in(box, point) + 1e-9)
 }
