@@ -62,10 +62,10 @@ pub view Tags(report: Report, shape: sag.Shape) {
 
   for tag in @laid_out.filter_map(tag => tag).sorted_by(tag => tag.bar) {
     (reading, pill) = (report.readings[tag.bar], tags.pill(report, tag.bar))
-    (name, is_headline) = (words.member_name(reading.member), tags.is_headline(report, tag.bar))
+    (name, shows_name) = (words.member_name(reading.member), tags.shows_name(report, tag.bar))
     <g
       class="tag {verdict.sense(reading.force)}"
-      class.worst={is_headline}
+      class.worst={shows_name}
       data-bar={name}
       role="presentation"
       on.click={press_tag(reading.member.bar, shape.joints, event)}
@@ -80,7 +80,7 @@ pub view Tags(report: Report, shape: sag.Shape) {
           rx={pill.height / 2.0}
         />
         <text>
-          if is_headline { "{name} {reading.percent()}%" } else { "{reading.percent()}%" }
+          if shows_name { "{name} {reading.percent()}%" } else { "{reading.percent()}%" }
         </text>
       </g>
     </g>

@@ -5,9 +5,9 @@ import ./geometry { Area }
 // covers `box`.
 pub data Tag { key bar: Size, share: F64, box: Area }
 
-fn Tag.is_clear_of(self, others: [Tag]) -> Bool {
-  others.all(other => not other.box.overlaps(@box))
-}
+pub fn Tag.is_clear_of(self, boxes: [Area]) -> Bool { boxes.all(box => not box.overlaps(@box)) }
+
+fn boxes_of(tags: [Tag]) -> List<Area> { tags.map(tag => tag.box) }
 
 pub spec fn are_apart(tags: [Tag?]) -> Bool {
   every later in 0..tags.size {
@@ -52,7 +52,8 @@ pub fn pack(wanted: [List<Tag>]) -> List<Tag?> {
 fn planned(wanted: [List<Tag>]) -> List<Tag> {
   var kept = List<List<Tag>>(), tags = List<Tag>()
   for places in wanted {
-    if places.first_where(tag => tag.is_clear_of(tags)) is some(tag) {
+    taken = boxes_of(tags)
+    if places.first_where(tag => tag.is_clear_of(taken)) is some(tag) {
       tags.push(tag)
     } else {
       tags = fit_all((copy kept) + [copy places]) else continue
@@ -70,9 +71,10 @@ fn fit_all(wanted: [List<Tag>]) -> List<Tag>? {
   if not may_fit(wanted, []) { return none }
   var tags = List<Tag>()
   for i, places in wanted {
+    taken = boxes_of(tags)
     tags.push(
       try places.first_where(
-        tag => tag.is_clear_of(tags) and may_fit(wanted[i + 1..], (copy tags) + [tag])
+        tag => tag.is_clear_of(taken) and may_fit(wanted[i + 1..], (copy taken) + [tag.box])
       )
     )
   }
@@ -81,8 +83,8 @@ fn fit_all(wanted: [List<Tag>]) -> List<Tag>? {
 }
 
 // It keeps ruling out any place that would leave another bar with none.
-fn may_fit(wanted: [List<Tag>], placed: [Tag]) -> Bool {
-  var open = wanted.map(places => places.filter(tag => tag.is_clear_of(placed)))
+fn may_fit(wanted: [List<Tag>], taken: [Area]) -> Bool {
+  var open = wanted.map(places => places.filter(tag => tag.is_clear_of(taken)))
   loop {
     before = open.sum(places => places.size)
     for i in 0..open.size {

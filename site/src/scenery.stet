@@ -156,11 +156,14 @@ view Footing(anchor: Point) {
   </g>
 }
 
+// How far above the hook point its words have their baseline, in the picture's units.
+pub const hook_words_rise = 30.0
+
 view HookPoint(at: Point) {
   <g class="hook-point" transform={moved_to(at)}>
     <circle class="halo" r={units(hook_radius)}/>
     <circle class="ring" r={units(hook_radius)}/>
     <path d="M-6 0H6M0-6V6"/>
-    <text y="-30">"HOOK POINT"</text>
+    <text y={-hook_words_rise}>"HOOK POINT"</text>
   </g>
 }

@@ -5,19 +5,20 @@ import ./load_test { Report }
 import ./packing { Tag }
 import ./picture { units_per_meter }
 import ./sag { Shape }
+import ./scenery
 
 const outline = 2.5
 
 pub data Pill { width: F64, height: F64 }
 
 // The tag of a named bar that has failed is larger, and has the bar's name in it.
-pub fn is_headline(report: Report, bar: Size) -> Bool {
+pub fn shows_name(report: Report, bar: Size) -> Bool {
   bar == report.worst_index and not report.holds()
 }
 
 pub fn pill(report: Report, bar: Size) -> Pill {
   extra_digits = F64(max(0, "{report.readings[bar].percent()}".size - 3))
-  if is_headline(report, bar) {
+  if shows_name(report, bar) {
     return Pill { width: 96.0 + 12.0 * extra_digits, height: 28.0 }
   }
 
@@ -43,33 +44,42 @@ pub fn lay_out(report: Report, shape: Shape, hook: Point, label_scale: F64) -> L
   claim result.size > 0 and result[0] is some(named) and named.bar == report.worst_index
   claim every found in result {
     if found is some(tag) and tag.bar != report.worst_index {
-      is_clear(tag, writing_on(shape, hook, label_scale))
+      every box in writing_on(shape, hook, label_scale) { not box.overlaps(tag.box) }
     }
   }
 
   writing = writing_on(shape, hook, label_scale)
-  packing.pack(hardest_first(report).map(bar => allowed(report, shape, bar, writing, label_scale)))
+  named = open_or_nearest(places(report, shape, report.worst_index, label_scale), writing)
+  others = others_hardest_first(report).map(bar => {
+    open_places(places(report, shape, bar, label_scale), writing)
+  })
+
+  packing.pack([named] + others)
 }
 
-// The named bar's tag may cover some writing if it has to, and as a last resort leave its bar.
-fn allowed(
-  report: Report,
-  shape: Shape,
-  bar: Size,
-  writing: [Area],
-  label_scale: F64,
-) -> List<Tag> {
-  claim every tag in result { tag.bar == bar and picture.usual.contains(tag.box) }
-  claim if bar == report.worst_index {
-    result.size > 0
-  } else {
-    every tag in result { is_clear(tag, writing) }
+// Any bar's tag may go where it's inside the picture, and covers no writing.
+fn open_places(all: [Tag], writing: [Area]) -> List<Tag> {
+  claim every tag in result {
+    picture.usual.contains(tag.box)
+      and tag.is_clear_of(writing)
+      and any place in all { place.bar == tag.bar }
   }
 
-  all = places(report, shape, bar, label_scale)
+  all.filter(tag => picture.usual.contains(tag.box) and tag.is_clear_of(writing))
+}
+
+// The named bar has to have its tag. So that may cover some writing, and as a last resort it leaves
+// its bar.
+fn open_or_nearest(all: [Tag], writing: [Area]) -> List<Tag> {
+  require not all.is_empty()
+  claim result.size > 0
+  claim every tag in result {
+    picture.usual.contains(tag.box) and any place in all { place.bar == tag.bar }
+  }
+
+  open = open_places(all, writing)
+  if not open.is_empty() { return open }
   inside = all.filter(tag => picture.usual.contains(tag.box))
-  clear = inside.filter(tag => is_clear(tag, writing))
-  if bar != report.worst_index or not clear.is_empty() { return clear }
   if not inside.is_empty() { return inside }
 
   nearest = all.min_by(tag => distance(tag.box.middle(), picture.slid_inside(tag.box).middle()))
@@ -77,17 +87,10 @@ fn allowed(
   [Tag { ..nearest, box: picture.slid_inside(nearest.box) }]
 }
 
-fn is_clear(tag: Tag, boxes: [Area]) -> Bool { boxes.all(box => not box.overlaps(tag.box)) }
-
-// The named bar is first, and bars that tie go by age.
-fn hardest_first(report: Report) -> List<Size> {
-  claim result.size > 0 and result[0] == report.worst_index
-
+// Every bar but the named one. Bars that tie go by age.
+fn others_hardest_first(report: Report) -> List<Size> {
   bars: List<Size> = List.filled_by(report.readings.size, bar => bar)
-  var order =
-    bars.filter(bar => bar != report.worst_index).sorted_by(bar => -report.readings[bar].share())
-  order.insert(0, report.worst_index)
-  order
+  bars.filter(bar => bar != report.worst_index).sorted_by(bar => -report.readings[bar].share())
 }
 
 // A hundredth of the bar apart, from its middle outward. Those that are over a joint's rim come
@@ -96,7 +99,8 @@ fn places(report: Report, shape: Shape, bar: Size, label_scale: F64) -> List<Tag
   claim result.size > 0 and every tag in result { tag.bar == bar }
 
   (size, span) = (pill(report, bar), shape.span(bar))
-  rims = shape.joints.map(joint => box_around(joint, 26.0, 26.0, label_scale))
+  head_width = 2.0 * picture.head_radius
+  rims = shape.joints.map(joint => box_around(joint, head_width, head_width, label_scale))
   all = List.filled_by(101, step => {
     share = 0.5 + F64(if step % 2 == 0 { -step / 2 } else { (step + 1) / 2 }) / 100.0
     middle = span.point_at(share)
@@ -107,13 +111,13 @@ fn places(report: Report, shape: Shape, bar: Size, label_scale: F64) -> List<Tag
     }
   })
 
-  all.sorted_by(tag => not is_clear(tag, rims))
+  all.sorted_by(tag => not tag.is_clear_of(rims))
 }
 
 // The joints' letters, with room to grow when they're pointed at, and the hook point's words.
 fn writing_on(shape: Shape, hook: Point, label_scale: F64) -> List<Area> {
-  // The words' baseline is 30 units above the hook point, whatever their size.
-  words = hook + Point { y: (30.0 + 4.5 * label_scale) / units_per_meter }
+  // The words grow upward from their baseline, so only their middle moves with their size.
+  words = hook + Point { y: (scenery.hook_words_rise + 4.5 * label_scale) / units_per_meter }
   letters = shape.joints.map(joint => box_around(joint, 16.0, 23.0, label_scale))
   letters + [box_around(words, 96.0, 17.0, label_scale)]
 }

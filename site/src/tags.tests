@@ -24,7 +24,7 @@ test "a bar only goes without a tag if the edge, writing and more loaded bars' t
 
     taken = writing_on(shape, job.lot.hook, scale) + harder.map(tag => tag.box)
     inside = places(report, shape, bar, scale).filter(tag => picture.usual.contains(tag.box))
-    expect not inside.any(tag => is_clear(tag, taken))
+    expect not inside.any(tag => tag.is_clear_of(taken))
   }
 }
 
