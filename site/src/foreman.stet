@@ -1,4 +1,5 @@
-// The foreman, who gives hints. He'd rather finish the player's own crane than go back to his plan.
+// The foreman, who gives hints. He'd rather change a bar than add pairs, and add pairs than take
+// any down.
 import ./bars { Bar }
 import ./change { Change }
 import ./frame { Arm, Frame, Move }
@@ -38,14 +39,12 @@ pub fn hint(job: Job, moves: [Move]) -> Hint {
 
   if job.is_done_by(moves) { return :test_it }
   if change_to_finish(job, moves) is some(change) { return :change(change) }
-  shared = shared_count(job.plan, moves)
-  quick = way_to_finish(Frame.built(job.lot, moves), job)
-  if shared == moves.size and job.plan.get(shared) is some(move) {
-    is_quicker = quick is some(way) and way.pairs < job.plan.size - shared
-    if not is_quicker { return :pin(move) }
-  }
 
-  if quick is some(way) { :pin(way.next) } else { :take_down(moves.size - shared) }
+  // He adds the fewest pairs that he can. His own plan is listed first, so it wins a tie.
+  ways = [way_by_plan(job, moves), way_by_search(job, moves)].filter_map(way => way)
+  if ways.min_by(way => way.pairs) is some(way) { return :pin(way.next) }
+
+  :take_down(moves.size - shared_count(job.plan, moves))
 }
 
 // A change moves no joint just when its two bars have the same length.
@@ -57,10 +56,10 @@ fn change_to_finish(job: Job, moves: [Move]) -> Change? {
     }
   }
 
-  ways =
+  mending =
     changes_to(Frame.built(job.lot, moves)).filter(change => finishes_after(change, job, moves))
-  ways.first_where(change => change.bar.length == change.replacement.length)
-    else return ways.first()
+  mending.first_where(change => change.bar.length == change.replacement.length)
+    else return mending.first()
 }
 
 fn changes_to(frame: Frame) -> List<Change> {
@@ -78,6 +77,15 @@ fn finishes_after(change: Change, job: Job, moves: [Move]) -> Bool {
   change.prospect(job.lot, moves).snag is none and job.is_done_by(change.applied_to(moves))
 }
 
+// This many more pairs would finish the job, starting with `next`.
+data Way { next: Move, pairs: Size }
+
+// The rest of his plan, if the crane so far is his own.
+fn way_by_plan(job: Job, moves: [Move]) -> Way? {
+  if shared_count(job.plan, moves) < moves.size { return none }
+  Way { next: try job.plan.get(moves.size), pairs: job.plan.size - moves.size }
+}
+
 // How many moves the two lists have in common before they part.
 fn shared_count(plan: [Move], moves: [Move]) -> Size {
   var count: Size = 0
@@ -90,24 +98,24 @@ fn are_alike(a: Move, b: Move) -> Bool {
   a == b or (a.first == b.second and a.second == b.first and a.side != b.side)
 }
 
-// This many more pairs would finish the job, starting with `next`.
-data Way { next: Move, pairs: Size }
-
 // A way to finish the job in one more pair, or else in two.
-fn way_to_finish(frame: Frame, job: Job) -> Way? {
+fn way_by_search(job: Job, moves: [Move]) -> Way? {
+  frame = Frame.built(job.lot, moves)
   if frame.hook_joint() is not none { return none }
-  if last_move(frame, job) is some(next) { return Way { next, pairs: 1 } }
+  if finishing_move(frame, job) is some(next) { return Way { next, pairs: 1 } }
   first = try moves_from(arms(frame)).first_where(move => {
-    after(frame, move) is some(next) and last_move(next, job) is not none
+    with_pair(frame, move) is some(next) and finishing_move(next, job) is not none
   })
 
   Way { next: first, pairs: 2 }
 }
 
-fn last_move(frame: Frame, job: Job) -> Move? {
+fn finishing_move(frame: Frame, job: Job) -> Move? {
   reaching = arms(frame).filter(arm => reaches_hook(frame, arm.bar, arm.joint))
   moves_from(reaching).first_where(move => {
-    after(frame, move) is some(next) and job.load(next) is some(report) and report.finishes(next)
+    with_pair(frame, move) is some(next)
+      and job.load(next) is some(report)
+      and report.finishes(next)
   })
 }
 
@@ -132,7 +140,8 @@ fn moves_from(arms: [Arm]) -> List<Move> {
   moves
 }
 
-fn after(frame: Frame, move: Move) -> Frame? {
+// The frame with one more pair, unless that pair is refused.
+fn with_pair(frame: Frame, move: Move) -> Frame? {
   var next = copy frame
   next.pin(move) catch _ { return none }
   next
